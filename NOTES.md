@@ -1,0 +1,19 @@
+# Notes
+
+## Open questions
+SPEC.md is a short brief, so these are our readings of it. README.md has the rules that they lead to.
+- **What is a play's height?** We take its top card, and not the sum of its cards, so that each lift
+  of the sky changes which cards can end a round.
+- **What happens when the tallest card strikes?** The sky still rises, to 14, where nothing reaches it.
+  The remaining rounds of that deal end by passing.
+- **Is "for good" longer than a deal?** We take it to be one deal. Each deal starts with a low sky.
+- **Do match scores outlast the program?** We keep them from deal to deal, and save nothing.
+
+## Rules that must always hold
+1. The sky never comes down during a deal, and a play that matches it raises it and wins the lead.
+2. No play is taller than the sky.
+3. Every card is in exactly one place: one hand, or the pile.
+4. A rival always goes out when its whole hand is a legal play.
+5. Rivals don't cheat: they keep the same rules as I do, and never see another hand.
+6. A deal never gets stuck, and a move that's refused costs me nothing.
+7. Every point that one player wins is a point that another pays.
