@@ -1,0 +1,17 @@
+// Short ways to write cards and positions in tests.
+import ./cards { Cards, Play, Rank }
+import ./rules { Sky, Top, View }
+
+pub fn play(ranks: [Rank]) -> Play { Cards.of(ranks).as_play() else panic("not a set or a run") }
+
+// Seat 0's view. The others have 5 cards each, and seat 3 made the top play, if there is one.
+pub fn view_of(hand: [Rank], sky: Sky, top: [Rank] = []) -> View {
+  View {
+    seat: 0,
+    hand: Cards.of(hand),
+    hand_sizes: [hand.size, 5, 5, 5],
+    pile: Cards.of(top),
+    top: if top.is_empty() { none } else { Top { play: play(top), seat: 3 } },
+    sky,
+  }
+}

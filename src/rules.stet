@@ -1,0 +1,67 @@
+// Which moves are allowed. The rules need only what the player whose turn it is can see.
+import ./cards { Cards, Play, top_rank }
+
+pub const seat_count = 4
+pub const first_sky = 7
+
+pub type Seat = Int where 0 <= it < seat_count
+
+// Striking with the top rank lifts the sky one step further, out of every card's reach.
+pub type Sky = Int where first_sky <= it <= top_rank + 1
+
+pub type Move = play(Play) | pass
+
+// The tallest play of the round so far, and who made it.
+pub data Top { play: Play, seat: Seat }
+
+pub type Refusal = not_held | above_sky | wrong_shape(Play) | too_low(Play) | must_lead
+
+// All that one player may know. It has no other player's cards.
+pub data View {
+  seat: Seat,
+  hand: Cards,
+  hand_sizes: [Int; seat_count],
+  pile: Cards,
+  top: Top?,
+  sky: Sky,
+}
+
+pub fn next_seat(seat: Seat) -> Seat { (seat + 1) % seat_count }
+
+pub fn strikes(play: Play, sky: Sky) -> Bool { play.height == sky }
+
+pub fn same_shape(a: Play, b: Play) -> Bool { a.kind == b.kind and a.size == b.size }
+
+// The rules as README.md gives them, for claims.
+pub spec fn View.allows(self, move: Move) -> Bool {
+  match move {
+    :pass => @top is not none
+      or every rank in 1..=top_rank { rank > @sky or @hand.count(rank) == 0 }
+    :play(play) => @hand.holds(play)
+      and play.height <= @sky
+      and if @top is some(top) {
+        play.kind == top.play.kind and play.size == top.play.size and play.height > top.play.height
+      }
+  }
+}
+
+// Returns why the move isn't allowed, or none if it is.
+pub fn View.refusal(self, move: Move) -> Refusal? {
+  claim (result is none) == @allows(move)
+
+  :play(play) = move else {
+    can_reach = @hand.lowest() is some(lowest) and lowest <= @sky
+    return if @top is none and can_reach { :must_lead } else { none }
+  }
+
+  if not @hand.holds(play) { return :not_held }
+  if play.height > @sky { return :above_sky }
+  top = try @top
+  if not same_shape(play, top.play) { return :wrong_shape(top.play) }
+  if play.height <= top.play.height { return :too_low(top.play) }
+  none
+}
+
+pub fn View.legal_plays(self) -> List<Play> {
+  @hand.plays().filter(play => @refusal(:play(play)) is none)
+}
