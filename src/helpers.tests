@@ -1,5 +1,6 @@
 // Short ways to write cards and positions in tests.
 import ./cards { Cards, Play, Rank }
+import ./deal { Deal }
 import ./rules { Sky, Top, View }
 
 pub fn play(ranks: [Rank]) -> Play { Cards.of(ranks).as_play() else panic("not a set or a run") }
@@ -14,4 +15,12 @@ pub fn view_of(hand: [Rank], sky: Sky, top: [Rank] = []) -> View {
     top: if top.is_empty() { none } else { Top { play: play(top), seat: 3 } },
     sky,
   }
+}
+
+// Deals these hands to the first three seats and the rest of the deck to the last. Seat 0 leads.
+pub fn deal_of(first: [Rank], second: [Rank], third: [Rank]) -> Deal {
+  named = Cards.of(first + second + third)
+  var rest = List<Rank>()
+  for rank in 1..=13 { rest.grow_by(4 - named.count(rank), rank) }
+  Deal([Cards.of(first), Cards.of(second), Cards.of(third), Cards.of(rest)], leader: 0)
 }

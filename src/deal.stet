@@ -1,0 +1,169 @@
+// One deal, from the shuffle until somebody goes out. Only `Deal.make` changes it.
+import arrays
+import random
+import ./cards { Cards, Play, Rank, copies_of_rank, top_rank }
+import ./rules { Move, Seat, Sky, Top, View, first_sky, next_seat, seat_count, strikes }
+
+pub type Hands = [Cards; seat_count]
+
+pub type Deal {
+  pub readonly hands: Hands,
+  pub readonly pile: Cards,  // Every card that has been played, including the top play's.
+  pub readonly top: Top?,
+  pub readonly sky: Sky,
+  pub readonly turn: Seat,  // When the deal is over, this stays with the player who went out.
+}
+  // Every card is in exactly one place.
+  claim every rank: Rank {
+    copies_held(@hands, rank) + @pile.count(rank) == copies_of_rank
+  }
+  // The sky is above every card that has been played.
+  claim every rank: Rank {
+    if rank >= @sky { @pile.count(rank) == 0 }
+  }
+  // Play stops with the first empty hand.
+  claim every seat: Seat {
+    if seat != @turn { not @hands[seat].is_empty() }
+  }
+  // Nobody has to beat their own play.
+  claim if @top is some(top) { top.seat != @turn }
+  // The sky never comes down.
+  claim every method { @sky >= old @sky }
+
+// What a move led to.
+pub type Outcome =
+  | next_turn
+  | struck_sky
+  | round_won  // Everyone else passed, so the player of the top play leads.
+  | went_out
+
+fn copies_held(hands: Hands, rank: Rank) -> Int {
+  hands[0].count(rank) + hands[1].count(rank) + hands[2].count(rank) + hands[3].count(rank)
+}
+
+pub fn Deal.new(hands: Hands, leader: Seat) -> Deal {
+  proved require every rank: Rank { copies_held(hands, rank) == copies_of_rank }
+  require hands.all(hand => not hand.is_empty())
+
+  Deal { hands, pile: Cards.empty(), top: none, sky: first_sky, turn: leader }
+}
+
+const deck: [Rank; 52] = arrays.filled_by(index => index / copies_of_rank + 1)
+
+proof fn deck_is_whole(rank: Rank) {
+  claim deck.count_of(rank) == copies_of_rank by { cases rank }
+}
+
+proof fn quarters_add_up(ranks: [Rank], rank: Rank) {
+  require ranks.size == 52
+  claim ranks.count_of(rank)
+    == ranks[0..13].count_of(rank)
+      + ranks[13..26].count_of(rank)
+      + ranks[26..39].count_of(rank)
+      + ranks[39..52].count_of(rank)
+
+  prove ranks == ranks[0..13] + ranks[13..26] + ranks[26..39] + ranks[39..52]
+}
+
+pub fn Deal.shuffled(edit rng: random.Rng, leader: Seat) -> Deal {
+  var ranks = deck
+  rng.shuffle(edit ranks)
+  hands = [
+    Cards.of(ranks[0..13]),
+    Cards.of(ranks[13..26]),
+    Cards.of(ranks[26..39]),
+    Cards.of(ranks[39..52]),
+  ]
+
+  prove every rank: Rank { copies_held(hands, rank) == copies_of_rank } by {
+    deck_is_whole(rank)
+    permutation_count_of(ranks, deck, rank)
+    quarters_add_up(ranks, rank)
+  }
+
+  Deal(hands, leader)
+}
+
+pub fn Deal.is_over(self) -> Bool { @hands[@turn].is_empty() }
+
+// Until the deal is over, somebody has a card in reach, so the lead can't be handed on forever.
+pub proof fn somebody_can_lead(deal: Deal) {
+  require not deal.is_over()
+  claim any seat: Seat {
+    not View { ..deal.view(), hand: deal.hands[seat], top: none }.allows(:pass)
+  }
+
+  if deal.sky <= top_rank { prove copies_held(deal.hands, deal.sky) == copies_of_rank }
+}
+
+// What the player whose turn it is can see.
+pub fn Deal.view(self) -> View {
+  View {
+    seat: @turn,
+    hand: @hands[@turn],
+    hand_sizes: arrays.map(@hands, hand => hand.size()),
+    pile: @pile,
+    top: @top,
+    sky: @sky,
+  }
+}
+
+// Makes a move for the player whose turn it is, or fails with the reason that it's refused.
+pub fn Deal.make(edit self, move: Move) -> Outcome {
+  require not @is_over()
+  claim succeeds == (old self).view().allows(move)
+  claim if fails { self == old self }
+  claim if succeeds { (result == :went_out) == @is_over() }
+  claim every seat: Seat {
+    if seat != old @turn { @hands[seat] == (old @hands)[seat] }
+  }
+
+  claim if succeeds and move is :pass {
+    @hands == old @hands and @sky == old @sky and @turn == next_seat(old @turn)
+  }
+
+  claim if succeeds and move is :play(play) {
+    play.height <= old @sky
+      and @hands[old @turn] == (old @hands)[old @turn].without(play)
+      and if play.height == old @sky {
+        @sky == old @sky + 1 and @turn == old @turn and @top is none
+      } else {
+        @sky == old @sky
+      }
+  }
+
+  if @view().refusal(move) is some(reason) { fail reason }
+
+  match move {
+    :play(play) => @lay_down(play)
+    :pass => @pass()
+  }
+}
+
+fn Deal.lay_down(edit self, play: Play) -> Outcome {
+  proved require play.height <= @sky
+
+  @hands[@turn] = @hands[@turn].without(play)
+  @pile = @pile.plus(play)
+  @top = none
+  is_strike = strikes(play, @sky)
+  if is_strike { @sky += 1 }
+  if @hands[@turn].is_empty() { return :went_out }
+  if is_strike { return :struck_sky }
+
+  @top = Top { play, seat: @turn }
+  @turn = next_seat(@turn)
+  :next_turn
+}
+
+fn Deal.pass(edit self) -> Outcome {
+  proved require not @is_over()
+
+  @turn = next_seat(@turn)
+  if @top is some(top) and top.seat == @turn {
+    @top = none
+    return :round_won
+  }
+
+  :next_turn
+}
