@@ -16,7 +16,11 @@ pub fn Cards.empty() -> Cards { Cards { counts: [0; top_rank] } }
 pub fn Cards.of(ranks: [Rank]) -> Cards {
   claim every rank: Rank { result.count(rank) == ranks.count_of(rank) }
 
-  Cards { counts: arrays.filled_by(index => ranks.count(rank => rank == index + 1)) }
+  Cards.counted_by(rank => ranks.count(each => each == rank))
+}
+
+pub fn Cards.counted_by(count: fn(Rank) -> Size) -> Cards {
+  Cards { counts: arrays.filled_by(index => count(index + 1)) }
 }
 
 pub fn Cards.count(self, rank: Rank) -> Size { @counts[rank - 1] }
@@ -70,14 +74,14 @@ pub fn Cards.holds(self, play: Play) -> Bool {
 pub fn Cards.plus(self, play: Play) -> Cards {
   claim every rank: Rank { result.count(rank) == @count(rank) + play.count(rank) }
 
-  Cards { counts: arrays.filled_by(index => @counts[index] + play.count(index + 1)) }
+  Cards.counted_by(rank => @count(rank) + play.count(rank))
 }
 
 pub fn Cards.without(self, play: Play) -> Cards {
   require @holds(play)
   claim every rank: Rank { result.count(rank) == @count(rank) - play.count(rank) }
 
-  Cards { counts: arrays.filled_by(index => @counts[index] - play.count(index + 1)) }
+  Cards.counted_by(rank => @count(rank) - play.count(rank))
 }
 
 pub spec fn Cards.is_exactly(self, play: Play) -> Bool {

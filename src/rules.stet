@@ -1,5 +1,5 @@
 // Which moves are allowed. The rules need only what the player whose turn it is can see.
-import ./cards { Cards, Play, top_rank }
+import ./cards { Cards, Play, copies_of_rank, top_rank }
 
 pub const seat_count = 4
 pub const first_sky = 7
@@ -24,7 +24,7 @@ pub data View {
   pile: Cards,
   top: Top?,
   sky: Sky,
-}
+} where every rank in 1..=top_rank { hand.count(rank) + pile.count(rank) <= copies_of_rank }
 
 pub fn next_seat(seat: Seat) -> Seat { (seat + 1) % seat_count }
 
