@@ -5,13 +5,14 @@ import ./rules { Sky, Top, View }
 
 pub fn play(ranks: [Rank]) -> Play { Cards.of(ranks).as_play() else panic("not a set or a run") }
 
-// Seat 0's view. The others have 5 cards each, and seat 3 made the top play, if there is one.
-pub fn view_of(hand: [Rank], sky: Sky, top: [Rank] = []) -> View {
+// Seat 0's view. The others share the unseen cards, and seat 3 made the top play, if there is one.
+pub fn view_of(hand: [Rank], sky: Sky, top: [Rank] = [], gone: [Rank] = []) -> View {
+  unseen = 52 - hand.size - top.size - gone.size
   View {
     seat: 0,
     hand: Cards.of(hand),
-    hand_sizes: [hand.size, 5, 5, 5],
-    pile: Cards.of(top),
+    hand_sizes: [hand.size, unseen / 3, (unseen + 1) / 3, (unseen + 2) / 3],
+    pile: Cards.of(top + gone),
     top: if top.is_empty() { none } else { Top { play: play(top), seat: 3 } },
     sky,
   }

@@ -1,0 +1,67 @@
+// The computer's player. It's given only a View, so it can't look at another hand.
+import ./cards { Cards, Play }
+import ./counting { chance_to_stand }
+import ./deal { Deal, Outcome }
+import ./groups
+import ./rules { Move, Sky, View, strikes }
+
+// What a rival weighs, in turns. These were chosen by playing deals against simpler players.
+const height_relief = 0.04  // A group is easier to shed for each step of height.
+const lead_worth = 0.6      // Winning the round lets it shed a group of its choice.
+const stranded_cost = 0.2   // This is for each lift that its tallest card still needs.
+const danger_cost = 1.0     // Another player might go out on top of its play.
+const way_out_worth = 10.0  // Winning the round would let it go out.
+
+// Makes the rival's move for the player whose turn it is.
+pub fn take_turn(edit deal: Deal) -> (Move, Outcome) {
+  require not deal.is_over()
+  claim succeeds
+
+  // A rival always goes out when its whole hand is a legal play.
+  claim every play: Play {
+    if (old deal).view().hand.is_exactly(play) and (old deal).view().allows(:play(play)) {
+      deal.is_over() and deal.turn == (old deal).turn
+    }
+  }
+
+  move = choose(deal.view())
+  (move, deal.make(move))
+}
+
+pub fn choose(view: View) -> Move {
+  claim view.allows(result)
+  claim every play: Play {
+    if view.hand.is_exactly(play) and view.allows(:play(play)) { result == :play(play) }
+  }
+
+  if view.hand.as_play() is some(all) and view.refusal(:play(all)) is none { return :play(all) }
+
+  var moves = view.legal_plays().map(play => Move.play(play))
+  if view.refusal(:pass) is none { moves.push(:pass) }
+  moves.min_by(move => cost(view, move)) else panic("a player who can't play may pass")
+}
+
+// Estimates how many more turns the rival would need after this move.
+fn cost(view: View, move: Move) -> F64 {
+  :play(play) = move else return burden(view.hand, view.sky)
+
+  rest = view.hand.without(play)
+  sky = if strikes(play, view.sky) { view.sky + 1 } else { view.sky }
+  has_way_out = rest.as_play() is some(last) and last.height <= sky
+  gain = if has_way_out { way_out_worth } else if view.top is none { 0.0 } else { lead_worth }
+  risk = if could_end_deal(view, play) { danger_cost } else { 0.0 }
+  stands = chance_to_stand(view, play)
+  burden(rest, sky) - stands * gain + (1.0 - stands) * risk
+}
+
+fn burden(hand: Cards, sky: Sky) -> F64 {
+  lifts_needed = if hand.highest() is some(highest) { max(highest - sky, 0) } else { 0 }
+  var turns = stranded_cost * F64(lifts_needed)
+  for group in groups.split(hand) { turns += 1.0 - height_relief * F64(group.height) }
+  turns
+}
+
+// Whether another player would go out by beating this play.
+fn could_end_deal(view: View, play: Play) -> Bool {
+  any seat, size in view.hand_sizes { seat != view.seat and size == play.size }
+}
