@@ -1,0 +1,38 @@
+// The scores of a match.
+import ./deal { Deal }
+import ./rules { Seat, seat_count }
+
+pub type Scores { pub readonly points: [Int; seat_count] }
+  // Every point that one player wins is a point that another pays.
+  claim @points[0] + @points[1] + @points[2] + @points[3] == 0
+
+pub fn Scores.new() -> Scores { Scores { points: [0; seat_count] } }
+
+// Each player pays the one who went out a point for every card that they still hold.
+pub fn Scores.settle(edit self, deal: Deal) {
+  require deal.is_over()
+  claim every seat: Seat {
+    if seat != deal.turn {
+      @points[seat] == (old @points)[seat] - deal.hands[seat].size()
+    }
+  }
+
+  // Going out always pays.
+  claim @points[deal.turn] > (old @points)[deal.turn]
+
+  for seat in 0..seat_count {
+    debt = deal.hands[seat].size()
+    @points[seat] -= debt
+    @points[deal.turn] += debt
+  }
+}
+
+// Returns the seats with the most points. There are several after a tie.
+pub fn Scores.leaders(self) -> List<Seat> {
+  var leaders = List<Seat>()
+  for seat, points in @points {
+    if points == @points.max() { leaders.push(seat) }
+  }
+
+  leaders
+}
