@@ -1,0 +1,21 @@
+import ./helpers { play }
+
+test "a run can be typed in several ways" {
+  expect parse(each("3 4 5", "3-5", "5-3", " 5,3, 4\t", "3 4-5")) == :move(:play(play([3, 4, 5])))
+}
+
+test "words are read in either case" {
+  expect parse(each("pass", " P ")) == :move(:pass)
+  expect parse(each("help", "Rules", "?")) == :help
+  expect parse(each("QUIT", "q")) == :quit
+}
+
+test "each mistake is named" {
+  expect parse(each("", " , ", "five", "3-", "-3", "3-4-5", "5-5", "pass 3")) fails :unknown
+  expect parse(each("0", "14", "12-14", "1-99999999999")) fails :no_such_card
+  expect parse(each("3 4", "3-4", "3 3 4 4", "2 2 2 2 2")) fails :not_a_group
+}
+
+test "any line gives a command or a mistake" (line: Text) {
+  _ = parse(line) catch _ { return }
+}
