@@ -110,7 +110,7 @@ pub fn Deal.view(self) -> View {
 
 // Makes a move for the player whose turn it is, or fails with the reason that it's refused.
 pub fn Deal.make(edit self, move: Move) -> Outcome {
-  require not @is_over()
+  proved require not @is_over()
   claim succeeds == (old self).view().allows(move)
   claim if fails { self == old self }
   claim if succeeds { (result == :went_out) == @is_over() }

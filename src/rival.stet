@@ -14,7 +14,7 @@ const way_out_worth = 10.0  // Winning the round would let it go out.
 
 // Makes the rival's move for the player whose turn it is.
 pub fn take_turn(edit deal: Deal) -> (Move, Outcome) {
-  require not deal.is_over()
+  proved require not deal.is_over()
   claim succeeds
 
   // A rival always goes out when its whole hand is a legal play.

@@ -1,0 +1,79 @@
+// Runs a match at the terminal, a line at a time.
+import io
+import random
+import ./command
+import ./deal { Deal, Outcome }
+import ./rival
+import ./rules { Move, seat_count }
+import ./scores { Scores }
+import ./words { player }
+
+pub type DealCount = Int where it >= 1, "must be at least 1"
+
+// The player typed quit, or the input ended.
+type Quit {}
+
+pub fn play_match(seed: Int, deals: DealCount) {
+  var input = io.stdin(), rng = random.new(seed), scores = Scores()
+  Console.print(words.welcome)
+  for index in 0..deals {
+    var deal = Deal.shuffled(edit rng, leader: index % seat_count)
+    Console.print("\n{words.deal_heading(index + 1, deals, deal)}")
+    play_deal(edit deal, edit input) catch Quit(_) {
+      Console.print("You put down the pestle. {words.standings(scores)}")
+      return
+    }
+
+    before = scores
+    scores.settle(deal)
+    Console.print("\n{words.settlement(deal, before, scores)}")
+  }
+
+  Console.print("\n{words.verdict(scores)} To play these cards again, use --seed {seed}.")
+}
+
+fn play_deal(edit deal: Deal, edit input: io.Reader) {
+  while not deal.is_over() {
+    before = deal.view()
+    (move, outcome) = if deal.turn == player {
+      player_turn(edit deal, edit input)
+    } else {
+      rival.take_turn(edit deal)
+    }
+
+    Console.print(words.report(before, move, outcome, deal))
+  }
+}
+
+// Asks until the player makes a legal move. A player who can only pass isn't asked.
+fn player_turn(edit deal: Deal, edit input: io.Reader) -> (Move, Outcome) {
+  proved require not deal.is_over()
+
+  view = deal.view()
+  if view.legal_plays().is_empty() {
+    return (:pass, deal.make(:pass) catch _ { panic("a player who can't play may pass") })
+  }
+
+  Console.print("\n{words.position(view)}")
+  loop {
+    Console.print(words.prompt(view))
+    line = input.read_line() else fail Quit {}
+    typed = command.parse(line.utf8_lossy()) catch mistake {
+      Console.print(mistake.message)
+      continue
+    }
+
+    match typed {
+      :move(move) => {
+        outcome = deal.make(move) catch reason {
+          Console.print(words.refusal(reason, view))
+          continue
+        }
+
+        return (move, outcome)
+      }
+      :help => Console.print(words.help)
+      :quit => fail Quit {}
+    }
+  }
+}

@@ -1,0 +1,70 @@
+// These tests run the real main on a simulated machine.
+import server/scenarios { CommandResult, run_command }
+import ./words
+
+// Seed 3 gives the player 1 2 2 3 4 4 5 6 7 8 11 12 12, and the lead.
+fn output_for(input: Str) -> Text {
+  result = run_command("--seed 3", input: input)
+  expect result.exit_code == 0 and result.stderr == ""
+  result.stdout
+}
+
+test "a strike lifts the sky, and the player leads again" with scenarios {
+  scenarios.run(main, autostart: false, () => {
+    expect output_for("1-7\nquit\n").ends_with("""
+      ===== Deal 1 of 4 =====
+      The sky hangs at 7. You lead.
+
+        Cards left: Ama 13, Kofi 13, Esi 13
+        Your hand:  1 2 2 3 4 4 5 6 7  ~~ sky 7 ~~  8 11 12 12
+      Your lead. Play any set or run in reach.
+      You play 1-7.
+      ^^ THUMP! You strike the sky, and it rises to 8.
+
+        Cards left: Ama 13, Kofi 13, Esi 13
+        Your hand:  2 4 8  ~~ sky 8 ~~  11 12 12
+      Your lead. Play any set or run in reach.
+      You put down the pestle. Scores: You 0, Ama 0, Kofi 0, Esi 0.
+
+      """)
+  })
+}
+
+test "a line that isn't a legal move is answered, and costs nothing" with scenarios {
+  (line, answer) = each(
+    ("8", "That would overshoot the sky, which is at 7."),
+    ("3 3", "You don't hold those cards."),
+    ("pass", "You have the lead and a card in reach, so you can't pass."),
+    ("1 2", "That's not a set (1 to 4 of a number) or a run (3 or more in a row)."),
+    ("", "Type cards, as in 5, 5 5 or 3-6, or type pass or help."),
+    ("help", words.help),
+  )
+
+  scenarios.run(main, autostart: false, () => {
+    reply = "{answer}\nYour lead. Play any set or run in reach.\n"
+    output = output_for("{line}\n2 2\n")
+    expect output.contains(reply)
+    expect output.replace(reply, "") == output_for("2 2\n")
+  })
+}
+
+test "a follower is told why a play doesn't answer" with scenarios {
+  scenarios.run(main, autostart: false, () => {
+    output = output_for("1\n2 2\n7\n")
+    expect output.contains("This round needs a lone card.\n")
+    expect output.contains("That's no taller than 7.\n")
+  })
+}
+
+test "the end of the input is the same as quitting" with scenarios {
+  scenarios.run(main, autostart: false, () => { expect output_for("1") == output_for("1\nq\n8\n") })
+}
+
+test "a match needs a deal" with scenarios {
+  scenarios.run(main, autostart: false, () => {
+    expect run_command("--deals 0") == CommandResult {
+      exit_code: 2,
+      stderr: "pestle: --deals: must be at least 1 (see --help)\n",
+    }
+  })
+}
