@@ -2,7 +2,7 @@
 import ./cards { Cards, Rank }
 import ./rules { Move }
 
-pub type Command = move(Move) | help | quit
+pub type Command = move(Move) | hint | count | score | help | quit
 
 pub table Mistake | message: Str {
   unknown         | "Type cards, as in 5, 5 5 or 3-6, or type pass or help."
@@ -15,6 +15,9 @@ const separators = ascii_set(" \t,")
 pub fn parse(line: Str) -> Command {
   match line.trim().lower_ascii() {
     "pass" | "p" => :move(:pass)
+    "hint" => :hint
+    "count" => :count
+    "score" | "scores" => :score
     "help" | "rules" | "?" => :help
     "quit" | "q" => :quit
     else => :move(:play(parse_cards(line).as_play() else fail Mistake.not_a_group))

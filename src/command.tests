@@ -7,6 +7,7 @@ test "a run can be typed in several ways" {
 test "words are read in either case" {
   expect parse(each("pass", " P ")) == :move(:pass)
   expect parse(each("help", "Rules", "?")) == :help
+  expect (parse("Hint"), parse("count"), parse("score")) == (:hint, :count, :score)
   expect parse(each("QUIT", "q")) == :quit
 }
 

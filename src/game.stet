@@ -2,7 +2,9 @@
 import io
 import random
 import ./command
+import ./counting
 import ./deal { Deal, Outcome }
+import ./groups
 import ./rival
 import ./rules { Move, seat_count }
 import ./scores { Scores }
@@ -19,7 +21,7 @@ pub fn play_match(seed: Int, deals: DealCount) {
   for index in 0..deals {
     var deal = Deal.shuffled(edit rng, leader: index % seat_count)
     Console.print("\n{words.deal_heading(index + 1, deals, deal)}")
-    play_deal(edit deal, edit input) catch Quit(_) {
+    play_deal(edit deal, scores, edit input) catch Quit(_) {
       Console.print("You put down the pestle. {words.standings(scores)}")
       return
     }
@@ -32,11 +34,11 @@ pub fn play_match(seed: Int, deals: DealCount) {
   Console.print("\n{words.verdict(scores)} To play these cards again, use --seed {seed}.")
 }
 
-fn play_deal(edit deal: Deal, edit input: io.Reader) {
+fn play_deal(edit deal: Deal, scores: Scores, edit input: io.Reader) {
   while not deal.is_over() {
     before = deal.view()
     (move, outcome) = if deal.turn == player {
-      player_turn(edit deal, edit input)
+      player_turn(edit deal, scores, edit input)
     } else {
       rival.take_turn(edit deal)
     }
@@ -46,7 +48,7 @@ fn play_deal(edit deal: Deal, edit input: io.Reader) {
 }
 
 // Asks until the player makes a legal move. A player who can only pass isn't asked.
-fn player_turn(edit deal: Deal, edit input: io.Reader) -> (Move, Outcome) {
+fn player_turn(edit deal: Deal, scores: Scores, edit input: io.Reader) -> (Move, Outcome) {
   proved require not deal.is_over()
 
   view = deal.view()
@@ -72,6 +74,9 @@ fn player_turn(edit deal: Deal, edit input: io.Reader) -> (Move, Outcome) {
 
         return (move, outcome)
       }
+      :hint => Console.print(words.hint(groups.split(view.hand), rival.choose(view)))
+      :count => Console.print(words.count(counting.unseen(view)))
+      :score => Console.print(words.standings(scores))
       :help => Console.print(words.help)
       :quit => fail Quit {}
     }

@@ -37,6 +37,8 @@ test "a line that isn't a legal move is answered, and costs nothing" with scenar
     ("pass", "You have the lead and a card in reach, so you can't pass."),
     ("1 2", "That's not a set (1 to 4 of a number) or a run (3 or more in a row)."),
     ("", "Type cards, as in 5, 5 5 or 3-6, or type pass or help."),
+    ("score", "Scores: You 0, Ama 0, Kofi 0, Esi 0."),
+    ("hint", "  Your groups: [2] [1-4] [4-8] [11] [12 12]\n  A rival would play 2."),
     ("help", words.help),
   )
 
@@ -53,6 +55,15 @@ test "a follower is told why a play doesn't answer" with scenarios {
     output = output_for("1\n2 2\n7\n")
     expect output.contains("This round needs a lone card.\n")
     expect output.contains("That's no taller than 7.\n")
+  })
+}
+
+test "the count leaves out the player's hand and the pile" with scenarios {
+  scenarios.run(main, autostart: false, () => {
+    expect output_for("1-7\ncount\n").contains("""
+        Card:         1  2  3  4  5  6  7  8  9 10 11 12 13
+        Rivals hold:  3  2  3  2  3  3  3  3  4  4  3  2  4
+      """)
   })
 }
 

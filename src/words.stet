@@ -1,5 +1,5 @@
 // The lines that the player reads.
-import ./cards { Play, Rank, top_rank }
+import ./cards { Cards, Play, Rank, top_rank }
 import ./deal { Deal, Outcome }
 import ./rules { Move, Refusal, Seat, View, seat_count }
 import ./scores { Scores }
@@ -25,7 +25,12 @@ pub const help = """
     When the other three pass in a row, you win the round and lead the next.
     Match the sky exactly to strike it: you lead at once, and it rises by one.
     Whoever goes out collects a point from the others for each card they hold.
-  You can also type pass or quit.
+    Besides cards, you can type:
+      pass   sit out this turn
+      hint   see your hand in groups, and what a rival would do with it
+      count  see which cards the rivals hold between them
+      score  see the match scores
+      quit   stop playing
   """
 
 // Puts the verb in the right person, as in "You play" or "Ama plays".
@@ -81,6 +86,22 @@ pub fn prompt(view: View) -> Text {
   top = view.top else return "Your lead. Play any set or run in reach."
   choices = listed(view.legal_plays().map(play => play_text(play)), "or")
   "Beat {names[top.seat]}'s {play_text(top.play)} with {choices}, or pass."
+}
+
+pub fn hint(groups: [Play], move: Move) -> Text {
+  texts = groups.sorted_by(group => group.height).map(group => "[{play_text(group)}]")
+  advice: Text = if move is :play(play) { "play {play_text(play)}" } else { "pass" }
+  "  Your groups: {texts.join(" ")}\n  A rival would {advice}."
+}
+
+pub fn count(unseen: Cards) -> Text {
+  var ranks = "  Card:       ", counts = "  Rivals hold:"
+  for rank in 1..=top_rank {
+    ranks.add("{rank}".pad_start(3))
+    counts.add("{unseen.count(rank)}".pad_start(3))
+  }
+
+  "{ranks}\n{counts}"
 }
 
 pub fn refusal(reason: Refusal, view: View) -> Text {
