@@ -35,7 +35,11 @@ pub fn Cards.highest(self) -> Rank? {
   @counts.find_last_where(count => count > 0).map(index => index + 1)
 }
 
-pub fn Cards.is_empty(self) -> Bool { @counts.all(count => count == 0) }
+pub fn Cards.is_empty(self) -> Bool {
+  claim result == every rank: Rank { @count(rank) == 0 }
+
+  @counts.all(count => count == 0)
+}
 
 // Lists the cards from lowest to highest.
 pub fn Cards.ranks(self) -> List<Rank> {

@@ -84,7 +84,11 @@ pub fn Deal.shuffled(edit rng: random.Rng, leader: Seat) -> Deal {
   Deal(hands, leader)
 }
 
-pub fn Deal.is_over(self) -> Bool { @hands[@turn].is_empty() }
+pub fn Deal.is_over(self) -> Bool {
+  claim result == any seat: Seat { @hands[seat].is_empty() }
+
+  @hands[@turn].is_empty()
+}
 
 // Until the deal is over, somebody has a card in reach, so the lead can't be handed on forever.
 pub proof fn somebody_can_lead(deal: Deal) {
@@ -98,6 +102,8 @@ pub proof fn somebody_can_lead(deal: Deal) {
 
 // What the player whose turn it is can see.
 pub fn Deal.view(self) -> View {
+  claim result.hand == @hands[@turn] and result.top == @top and result.sky == @sky
+
   View {
     seat: @turn,
     hand: @hands[@turn],
@@ -113,6 +119,12 @@ pub fn Deal.make(edit self, move: Move) -> Outcome {
   proved require not @is_over()
   claim succeeds == (old self).view().allows(move)
   claim if fails { self == old self }
+
+  // A play that neither strikes nor goes out is the one that the next player has to beat.
+  claim if succeeds and move is :play(play) and play.height < old @sky and not @is_over() {
+    @top == Top { play, seat: old @turn } and @turn == next_seat(old @turn)
+  }
+
   claim if succeeds { (result == :went_out) == @is_over() }
   claim every seat: Seat {
     if seat != old @turn { @hands[seat] == (old @hands)[seat] }
@@ -122,6 +134,7 @@ pub fn Deal.make(edit self, move: Move) -> Outcome {
     @hands == old @hands and @sky == old @sky and @turn == next_seat(old @turn)
   }
 
+  // No play exceeds the sky. One that matches it lifts it, and wins the lead.
   claim if succeeds and move is :play(play) {
     play.height <= old @sky
       and @hands[old @turn] == (old @hands)[old @turn].without(play)
