@@ -17,3 +17,13 @@ SPEC.md is a short brief, so these are our readings of it. README.md has the rul
 5. Rivals don't cheat: they keep the same rules as I do, and never see another hand.
 6. A deal never gets stuck, and a move that's refused costs me nothing.
 7. Every point that one player wins is a point that another pays.
+
+## Other rules that a player would notice
+- You lead the first deal, and play goes You, Ama, Kofi, Esi.
+- When you have no legal play, you pass without being asked.
+- A line that isn't a legal move gets a reason, and the question again. An empty line isn't a pass.
+- Cards can be typed in any order, with spaces or commas. `5-5` is refused, since it may mean a pair.
+- `p` and `q` are short for `pass` and `quit`, and `rules` and `?` are the same as `help`.
+- Quitting, or the end of the input, prints the scores of the finished deals and exits with 0.
+- Players who tie for the top score share the match.
+- A finished match prints its seed. A seed fixes every deal's cards, however the earlier ones went.
