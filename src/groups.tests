@@ -16,14 +16,19 @@ test "a run isn't taken if it would leave more groups" {
 
 test "an empty hand has no groups" { expect split_ranks([]).is_empty() }
 
-// Tries every play in every order.
-fn can_empty(hand: Cards, turns: Int) -> Bool {
-  hand.is_empty()
-    or (turns > 0 and hand.plays().any(one => can_empty(hand.without(one), turns - 1)))
+// Tries every choice of plays. Their order doesn't matter, so each choice is tried in just one.
+fn can_empty(hand: Cards, plays: [Play], turns: Int) -> Bool {
+  if hand.is_empty() { return true }
+  if turns == 0 { return false }
+
+  any at, one in plays {
+    hand.holds(one) and can_empty(hand.without(one), plays[at..], turns - 1)
+  }
 }
 
 test "no way of playing a dealt hand takes fewer groups" (seed: Int) {
   var rng = random.new(seed)
   hand = Deal.shuffled(edit rng, 0).hands[0]
-  expect not can_empty(hand, split(hand).size - 1)
+  expect can_empty(hand, hand.plays(), split(hand).size)
+  expect not can_empty(hand, hand.plays(), split(hand).size - 1)
 }
