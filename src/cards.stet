@@ -1,8 +1,6 @@
 // The cards, and the groups that they can be played in. There are no suits, so cards of one rank
 // are interchangeable, and a hand or a pile is just a count for each rank.
 
-import arrays
-
 pub const top_rank = 13
 pub const copies_of_rank = 4
 pub const shortest_run = 3
@@ -20,7 +18,9 @@ pub fn Cards.of(ranks: [Rank]) -> Cards {
 }
 
 pub fn Cards.counted_by(count: fn(Rank) -> Size) -> Cards {
-  Cards { counts: arrays.filled_by(index => count(index + 1)) }
+  var counts: [Size; top_rank] = [0; top_rank]
+  for index in 0..top_rank { counts[index] = count(index + 1) }
+  Cards { counts }
 }
 
 pub fn Cards.count(self, rank: Rank) -> Size { @counts[rank - 1] }

@@ -1,5 +1,4 @@
 // One deal, from the shuffle until somebody goes out. Only `Deal.make` changes it.
-import arrays
 import random
 import ./cards { Cards, Play, Rank, copies_of_rank, top_rank }
 import ./rules { Move, Seat, Sky, Top, View, first_sky, next_seat, seat_count, strikes }
@@ -48,12 +47,12 @@ pub fn Deal.new(hands: Hands, leader: Seat) -> Deal {
   Deal { hands, pile: Cards.empty(), top: none, sky: first_sky, turn: leader }
 }
 
-const deck: [Rank; 52] = arrays.filled_by(index => index / copies_of_rank + 1)
+const deck: List<Rank> = List.filled_by(52, index => index / copies_of_rank + 1)
 
 proof fn deck_is_whole(rank: Rank) { claim deck.count_of(rank) == copies_of_rank }
 
 pub fn Deal.shuffled(edit rng: random.Rng, leader: Seat) -> Deal {
-  var ranks = deck
+  var ranks = copy deck
   rng.shuffle(edit ranks)
   hands = [
     Cards.of(ranks[0..13]),
@@ -91,7 +90,7 @@ pub fn Deal.view(self) -> View {
   View {
     seat: @turn,
     hand: @hands[@turn],
-    hand_sizes: arrays.map(@hands, hand => hand.size()),
+    hand_sizes: [@hands[0].size(), @hands[1].size(), @hands[2].size(), @hands[3].size()],
     pile: @pile,
     top: @top,
     sky: @sky,
