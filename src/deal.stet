@@ -85,7 +85,9 @@ pub proof fn somebody_can_lead(deal: Deal) {
 
 // What the player whose turn it is can see.
 pub fn Deal.view(self) -> View {
-  claim result.hand == @hands[@turn] and result.top == @top and result.sky == @sky
+  claim result.seat == @turn and result.hand == @hands[@turn]
+  claim result.pile == @pile and result.top == @top and result.sky == @sky
+  claim every seat: Seat { result.hand_sizes[seat] == @hands[seat].size() }
 
   View {
     seat: @turn,
@@ -95,6 +97,14 @@ pub fn Deal.view(self) -> View {
     top: @top,
     sky: @sky,
   }
+}
+
+// A view gives away nothing about another hand but its size, whatever fields it gains later.
+pub proof fn other_hands_are_hidden(a: Deal, b: Deal) {
+  require a.turn == b.turn and a.hands[a.turn] == b.hands[b.turn]
+  require a.pile == b.pile and a.top == b.top and a.sky == b.sky
+  require every seat in 0..seat_count { a.hands[seat].size() == b.hands[seat].size() }
+  claim identical(a.view(), b.view())
 }
 
 // Makes a move for the player whose turn it is, or fails with the reason that it's refused.

@@ -36,6 +36,19 @@ test "going out ends the deal, even with a strike" {
   expect deal.is_over() and (deal.turn, deal.sky) == (0, 8)
 }
 
+test "a view has each hand's size at that hand's seat" {
+  var deal = deal_of([1, 3], [4, 5, 6], [2, 2, 8, 9])
+  _ = deal.make(:play(play([3])))
+  expect deal.view() == View {
+    seat: 1,
+    hand: Cards.of([4, 5, 6]),
+    hand_sizes: [1, 3, 4, 43],
+    pile: Cards.of([3]),
+    top: Top { play: play([3]), seat: 0 },
+    sky: 7,
+  }
+}
+
 test "a shuffled deal has four hands of 13" (seed: Int, leader: Seat) {
   var rng = random.new(seed)
   deal = Deal.shuffled(edit rng, leader)

@@ -12,6 +12,11 @@ test "the sky is drawn through the hand" {
   expect position(view_of([13], sky: 14)).ends_with("Your hand:  13  ~~ sky far away ~~")
 }
 
+test "each rival's name goes with its own number of cards" {
+  expect position(deal_of([1], [2, 3], [4, 5, 6]).view())
+    .starts_with("  Cards left: Ama 2, Kofi 3, Esi 46\n")
+}
+
 test "a follower is shown every answer" {
   expect prompt(view_of([3, 4, 5, 6, 7, 8], sky: 7, top: [1, 2, 3]))
     == "Beat Esi's 1-3 with 3-5, 4-6 or 5-7, or pass."
