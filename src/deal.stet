@@ -118,13 +118,23 @@ pub fn Deal.make(edit self, move: Move) -> Outcome {
     @top == Top { play, seat: old @turn } and @turn == next_seat(old @turn)
   }
 
-  claim if succeeds { (result == :went_out) == @is_over() }
+  // Each outcome is reported just when it happens.
+  claim if succeeds {
+    (result == :went_out) == @is_over()
+      and (result == :struck_sky) == (@sky > old @sky and not @is_over())
+      and (result == :round_won) == (move is :pass and old @top is some(top) and top.seat == @turn)
+  }
+
   claim every seat: Seat {
     if seat != old @turn { @hands[seat] == (old @hands)[seat] }
   }
 
+  // A pass leaves the play to beat as it was, unless it brings the turn back to that play's maker.
   claim if succeeds and move is :pass {
-    @hands == old @hands and @sky == old @sky and @turn == next_seat(old @turn)
+    @hands == old @hands
+      and @sky == old @sky
+      and @turn == next_seat(old @turn)
+      and if result == :round_won { @top is none } else { @top == old @top }
   }
 
   // No play exceeds the sky. One that matches it lifts it, and wins the lead.
@@ -144,6 +154,30 @@ pub fn Deal.make(edit self, move: Move) -> Outcome {
     :play(play) => @lay_down(play)
     :pass => @pass()
   }
+}
+
+// Returns the deal that a move would leave, for claims, which can't call `make`.
+pub fn Deal.after(self, move: Move) -> Deal {
+  proved require not @is_over()
+
+  var next = self
+  _ = next.make(move) catch _ { return self }
+  next
+}
+
+// A play that nobody answers wins the round at the third pass, and no sooner.
+pub proof fn three_passes_win_the_round(deal: Deal, play: Play) {
+  require not deal.is_over() and deal.view().allows(:play(play))
+  require play.height < deal.sky and not deal.hands[deal.turn].is_exactly(play)
+
+  spec played = deal.after(:play(play))
+  spec one = played.after(:pass)
+  spec two = one.after(:pass)
+  spec three = two.after(:pass)
+  claim played.top == Top { play, seat: deal.turn }
+    and one.top == played.top
+    and two.top == played.top
+  claim three.top is none and three.turn == deal.turn
 }
 
 fn Deal.lay_down(edit self, play: Play) -> Outcome {

@@ -26,7 +26,11 @@ pub data View {
   sky: Sky,
 } where every rank in 1..=top_rank { hand.count(rank) + pile.count(rank) <= copies_of_rank }
 
-pub fn next_seat(seat: Seat) -> Seat { (seat + 1) % seat_count }
+pub fn next_seat(seat: Seat) -> Seat {
+  claim result == if seat == seat_count - 1 { 0 } else { seat + 1 }
+
+  (seat + 1) % seat_count
+}
 
 pub fn strikes(play: Play, sky: Sky) -> Bool { play.height == sky }
 
