@@ -13,8 +13,22 @@ pub fn Cards.empty() -> Cards { Cards { counts: [0; top_rank] } }
 
 pub fn Cards.of(ranks: [Rank]) -> Cards {
   claim every rank: Rank { result.count(rank) == ranks.count_of(rank) }
+  claim result.size() == ranks.size
 
-  Cards.counted_by(rank => ranks.count(each => each == rank))
+  cards = Cards.counted_by(rank => ranks.count(each => each == rank))
+  proof counts_add_up(cards, ranks, top_rank)
+  cards
+}
+
+proof fn counts_add_up(cards: Cards, ranks: [Rank], up_to: Int) {
+  require 0 <= up_to <= top_rank
+  require every rank: Rank { cards.count(rank) == ranks.count_of(rank) }
+  claim cards.counts[..up_to].sum() == ranks.count(rank => rank <= up_to)
+
+  if up_to > 0 {
+    counts_add_up(cards, ranks, up_to - 1)
+    prove cards.count(up_to) == ranks.count_of(up_to)
+  }
 }
 
 pub fn Cards.counted_by(count: fn(Rank) -> Size) -> Cards {
@@ -37,6 +51,7 @@ pub fn Cards.highest(self) -> Rank? {
 
 pub fn Cards.is_empty(self) -> Bool {
   claim result == every rank: Rank { @count(rank) == 0 }
+  claim result == (@size() == 0)
 
   @counts.all(count => count == 0)
 }
@@ -77,6 +92,7 @@ pub fn Cards.holds(self, play: Play) -> Bool {
 
 pub fn Cards.plus(self, play: Play) -> Cards {
   claim every rank: Rank { result.count(rank) == @count(rank) + play.count(rank) }
+  claim result.size() == @size() + play.size
 
   Cards.counted_by(rank => @count(rank) + play.count(rank))
 }

@@ -52,6 +52,10 @@ const deck: List<Rank> = List.filled_by(52, index => index / copies_of_rank + 1)
 proof fn deck_is_whole(rank: Rank) { claim deck.count_of(rank) == copies_of_rank }
 
 pub fn Deal.shuffled(edit rng: random.Rng, leader: Seat) -> Deal {
+  claim never panics
+  claim every seat: Seat { result.hands[seat].size() == 13 }
+  claim result.sky == first_sky and result.top is none and result.turn == leader
+
   var ranks = copy deck
   rng.shuffle(edit ranks)
   hands = [
@@ -83,6 +87,30 @@ pub proof fn somebody_can_lead(deal: Deal) {
   if deal.sky <= top_rank { prove copies_held(deal.hands, deal.sky) == copies_of_rank }
 }
 
+spec fn Deal.can_lead(self, seat: Seat) -> Bool {
+  any rank in 1..=top_rank { rank <= @sky and @hands[seat].count(rank) > 0 }
+}
+
+// The most passes that can come before the next play. Up to three end the round, and then up to
+// three leaders have nothing in reach.
+spec fn Deal.passes_left(self) -> Int {
+  if @top is some(top) { return 3 + (top.seat - @turn + seat_count) % seat_count }
+  if @can_lead(@turn) { return 0 }
+  if @can_lead(next_seat(@turn)) { return 1 }
+  if @can_lead(next_seat(next_seat(@turn))) { 2 } else { 3 }
+}
+
+// The most moves that the deal can still take: a play and six passes for each card that's held.
+pub spec fn Deal.moves_left(self) -> Int { 7 * (deck.size - @pile.size()) + @passes_left() }
+
+// However the players choose, they run out of moves, so every deal ends.
+pub proof fn every_move_nears_the_end(deal: Deal, move: Move) {
+  require not deal.is_over() and deal.view().allows(move)
+  claim 0 <= deal.after(move).moves_left() < deal.moves_left()
+
+  somebody_can_lead(deal)
+}
+
 // What the player whose turn it is can see.
 pub fn Deal.view(self) -> View {
   claim result.seat == @turn and result.hand == @hands[@turn]
@@ -110,6 +138,7 @@ pub proof fn other_hands_are_hidden(a: Deal, b: Deal) {
 // Makes a move for the player whose turn it is, or fails with the reason that it's refused.
 pub fn Deal.make(edit self, move: Move) -> Outcome {
   proved require not @is_over()
+  claim never panics
   claim succeeds == (old self).view().allows(move)
   claim if fails { self == old self }
 
