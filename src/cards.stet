@@ -100,6 +100,7 @@ pub fn Cards.plus(self, play: Play) -> Cards {
 pub fn Cards.without(self, play: Play) -> Cards {
   require @holds(play)
   claim every rank: Rank { result.count(rank) == @count(rank) - play.count(rank) }
+  claim result.size() == @size() - play.size
 
   Cards.counted_by(rank => @count(rank) - play.count(rank))
 }
@@ -127,11 +128,15 @@ pub fn Cards.as_play(self) -> Play? {
 
 // Lists every play that can be made from these cards, from the lowest to the tallest.
 pub fn Cards.plays(self) -> List<Play> {
+  claim every play: Play { result.has(play) == @holds(play) }
+
   var plays = List<Play>()
   for height in 1..=top_rank {
     for size in 1..=copies_of_rank { plays.push(Play { kind: :set, size, height }) }
     for size in shortest_run..=height { plays.push(Play { kind: :run, size, height }) }
   }
 
+  // This step makes the proof much quicker.
+  prove every play: Play { plays.has(play) }
   plays.filter(play => @holds(play))
 }

@@ -45,7 +45,9 @@ fn chance_to_hold(play: Play, hidden: Cards, share: F64) -> F64 {
   chance
 }
 
-fn chance_of_at_least(needed: Int, copies: Int, share: F64) -> F64 {
+fn chance_of_at_least(needed: Size, copies: Size, share: F64) -> F64 {
+  decreases copies
+
   if needed == 0 { return 1.0 }
   if needed > copies { return 0.0 }
 

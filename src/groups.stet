@@ -4,6 +4,7 @@ import ./cards { Cards, Play, Rank, copies_of_rank, shortest_run, top_rank }
 // Returns the fewest sets and runs that use the whole hand, with the fewest lone cards on a tie.
 pub fn split(hand: Cards) -> List<Play> {
   claim every rank: Rank { result.sum(group => group.count(rank)) == hand.count(rank) }
+  decreases hand.size()
 
   // The lowest card starts a run, or else is in a set. That set may as well take every copy that's
   // left, since the other branches try taking runs out first.

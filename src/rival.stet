@@ -3,7 +3,7 @@ import ./cards { Cards, Play }
 import ./counting { chance_to_stand }
 import ./deal { Deal, Outcome }
 import ./groups
-import ./rules { Move, Sky, View, strikes }
+import ./rules { Move, Sky, View, strikes, there_is_a_move }
 
 // What a rival weighs, in turns. These were chosen by playing deals against simpler players.
 const height_relief = 0.04  // A group is easier to shed for each step of height.
@@ -16,6 +16,11 @@ const way_out_worth = 10.0  // Winning the round would let it go out.
 pub fn take_turn(edit deal: Deal) -> (Move, Outcome) {
   proved require not deal.is_over()
   claim succeeds
+  claim terminates
+  claim never panics except ["deep recursion"]
+
+  // The move depends only on what this seat can see, and nothing else is done to the deal.
+  claim succeeds and result.0 == choose((old deal).view()) and deal == (old deal).after(result.0)
 
   // A rival always goes out when its whole hand is a legal play.
   claim every play: Play {
@@ -38,6 +43,8 @@ pub fn choose(view: View) -> Move {
 
   var moves = view.legal_plays().map(play => Move.play(play))
   if view.refusal(:pass) is none { moves.push(:pass) }
+  proof there_is_a_move(view)
+  prove every move in moves { view.allows(move) }
   moves.min_by(move => cost(view, move)) else panic("a player who can't play may pass")
 }
 

@@ -67,5 +67,16 @@ pub fn View.refusal(self, move: Move) -> Refusal? {
 }
 
 pub fn View.legal_plays(self) -> List<Play> {
+  claim every play: Play { result.has(play) == @allows(:play(play)) }
+
   @hand.plays().filter(play => @refusal(:play(play)) is none)
+}
+
+// A player who can't play may pass.
+pub proof fn there_is_a_move(view: View) {
+  claim view.allows(:pass) or not view.legal_plays().is_empty()
+
+  if view.hand.lowest() is some(lowest) and not view.allows(:pass) {
+    prove view.legal_plays().has(Play { kind: :set, size: 1, height: lowest })
+  }
 }
