@@ -1,9 +1,10 @@
 // Runs a match at the terminal, a line at a time.
 import io
 import random
+import ./cards { Play }
 import ./command
 import ./counting
-import ./deal { Deal, Outcome }
+import ./deal { Deal, Outcome, every_move_nears_the_end }
 import ./groups
 import ./rival
 import ./rules { Move, seat_count }
@@ -35,7 +36,12 @@ pub fn play_match(seed: Int, deals: DealCount) {
 }
 
 fn play_deal(edit deal: Deal, scores: Scores, edit input: io.Reader) {
+  claim if succeeds { deal.is_over() }
+
   while not deal.is_over() {
+    decreases deal.moves_left()  // However it's played, the deal ends.
+
+    spec start = deal
     before = deal.view()
     (move, outcome) = if deal.turn == player {
       player_turn(edit deal, scores, edit input)
@@ -43,13 +49,34 @@ fn play_deal(edit deal: Deal, scores: Scores, edit input: io.Reader) {
       rival.take_turn(edit deal)
     }
 
+    proof every_move_nears_the_end(start, move)
     Console.print(words.report(before, move, outcome, deal))
   }
 }
 
 // Asks until the player makes a legal move. A player who can only pass isn't asked.
 fn player_turn(edit deal: Deal, scores: Scores, edit input: io.Reader) -> (Move, Outcome) {
-  proved require not deal.is_over()
+  proved require not deal.is_over() and deal.turn == player
+
+  // The move is the one that the player last typed, unless they have no legal play.
+  claim before Deal.make(_, move) {
+    if every play: Play { not (old deal).view().allows(:play(play)) } {
+      move is :pass
+    } else {
+      last command.parse returned :move(typed) and move == typed
+    }
+  }
+
+  claim before command.parse(text) {
+    last io.Reader.read_line returned some(line) and text == line.utf8_lossy()
+  }
+
+  // Only the move that's reported changes the deal, so hints and refused moves cost nothing.
+  claim if succeeds {
+    (old deal).view().allows(result.0) and deal == (old deal).after(result.0)
+  } else {
+    deal == old deal
+  }
 
   view = deal.view()
   if view.legal_plays().is_empty() {
