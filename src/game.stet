@@ -7,7 +7,7 @@ import ./counting
 import ./deal { Deal, Outcome, every_move_nears_the_end }
 import ./groups
 import ./rival
-import ./rules { Move, seat_count }
+import ./rules { Move, Seat, seat_count }
 import ./scores { Scores }
 import ./words { player }
 
@@ -16,10 +16,35 @@ pub type DealCount = Int where it >= 1, "must be at least 1"
 // The player typed quit, or the input ended.
 type Quit {}
 
+// The generator as it is after a match's first shuffles, if nothing else draws from it.
+spec fn rng_after(first: random.Rng, shuffles: Int) -> random.Rng {
+  if shuffles <= 0 {
+    first
+  } else {
+    shuffled_once(rng_after(first, shuffles - 1), (shuffles - 1) % seat_count)
+  }
+}
+
+fn shuffled_once(take rng: random.Rng, leader: Seat) -> random.Rng {
+  _ = Deal.shuffled(edit rng, leader)
+  rng
+}
+
 pub fn play_match(seed: Int, deals: DealCount) {
+  // The seed fixes every deal's cards, however the earlier ones went, and the first lead rotates.
+  claim before Deal.shuffled(rng, leader) {
+    identical(rng, rng_after(random.new(seed), Deal.shuffled.calls.size))
+      and leader == Deal.shuffled.calls.size % seat_count
+  }
+
+  claim before play_deal(deal, _, _) { last Deal.shuffled returned dealt and deal == dealt }
+
   var input = io.stdin(), rng = random.new(seed), scores = Scores()
   Console.print(words.welcome)
   for index in 0..deals {
+    invariant Deal.shuffled.calls.size == index
+      and identical(rng, rng_after(random.new(seed), index))
+
     var deal = Deal.shuffled(edit rng, leader: index % seat_count)
     Console.print("\n{words.deal_heading(index + 1, deals, deal)}")
     play_deal(edit deal, scores, edit input) catch Quit(_) {
