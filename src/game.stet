@@ -30,6 +30,15 @@ fn shuffled_once(take rng: random.Rng, leader: Seat) -> random.Rng {
   rng
 }
 
+// Whether these are the scores that the last finished deal left, or zeros if there's been none.
+spec fn is_latest(scores: Scores) -> Bool {
+  if Scores.settle called {
+    last Scores.settle(settled, _) returned _ and scores == settled
+  } else {
+    scores.points == [0, 0, 0, 0]
+  }
+}
+
 pub fn play_match(seed: Int, deals: DealCount) {
   // The seed fixes every deal's cards, however the earlier ones went, and the first lead rotates.
   claim before Deal.shuffled(rng, leader) {
@@ -39,11 +48,27 @@ pub fn play_match(seed: Int, deals: DealCount) {
 
   claim before play_deal(deal, _, _) { last Deal.shuffled returned dealt and deal == dealt }
 
+  // Each deal is settled once, as it ended, and on top of the deals before it.
+  claim before Scores.settle(scores, deal) {
+    is_latest(scores)
+      and Scores.settle.calls.size == Deal.shuffled.calls.size - 1
+      and last play_deal(played, _, _) returned _
+      and deal == played
+  }
+
+  // The scores that are shown, even on quitting, are those of all the finished deals.
+  claim before words.standings(scores) {
+    is_latest(scores) and Scores.settle.calls.size == Deal.shuffled.calls.size - 1
+  }
+
+  claim before words.verdict(scores) { is_latest(scores) and Scores.settle.calls.size == deals }
+
   var input = io.stdin(), rng = random.new(seed), scores = Scores()
   Console.print(words.welcome)
   for index in 0..deals {
     invariant Deal.shuffled.calls.size == index
       and identical(rng, rng_after(random.new(seed), index))
+    invariant Scores.settle.calls.size == index and is_latest(scores)
 
     var deal = Deal.shuffled(edit rng, leader: index % seat_count)
     Console.print("\n{words.deal_heading(index + 1, deals, deal)}")

@@ -29,6 +29,10 @@ pub fn Scores.settle(edit self, deal: Deal) {
 
 // Returns the seats with the most points. There are several after a tie.
 pub fn Scores.leaders(self) -> List<Seat> {
+  claim every seat: Seat {
+    result.count_of(seat) == if every points in @points { points <= @points[seat] } { 1 } else { 0 }
+  }
+
   var leaders = List<Seat>()
   for seat, points in @points {
     if points == @points.max() { leaders.push(seat) }
