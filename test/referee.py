@@ -16,6 +16,9 @@ GROUPS = [[rank] * size for rank in range(1, 14) for size in range(1, 5)]
 GROUPS += [list(range(low, high + 1)) for low in range(1, 14) for high in range(low + 2, 14)]
 # Finds who moved, the cards that they played, if any, and the line that follows.
 MOVE = re.compile(r"^(\w+) (?:plays? ([\d -]*\d)|pass|can't beat|ha\w+ nothing).*\n(?=(.*))", re.M)
+# Finds a question, the line that was typed at it, and the reply.
+QUESTION = re.compile(r"^((?:Your lead|Beat ).*)\n> (.*)\n((?:(?!Your lead|Beat ).*\n)*)", re.M)
+seen = Counter()  # Counts the rare cases, to show that the matches reached them.
 
 
 def read_cards(text):
@@ -23,6 +26,16 @@ def read_cards(text):
         low, high = map(int, text.split("-"))
         return list(range(low, high + 1))
     return [int(word) for word in text.split()]
+
+
+def write_cards(group):
+    return f"{group[0]}-{group[-1]}" if group[0] != group[-1] else " ".join(map(str, group))
+
+
+def standings(totals):
+    ranked = sorted(zip(NAMES, totals), key=lambda entry: -entry[1])
+    entries = [f"{name} {total:+}" if total else f"{name} 0" for name, total in ranked]
+    return f"Scores: {', '.join(entries)}.\n"
 
 
 def legal_plays(hand, top, sky):
@@ -35,7 +48,7 @@ def legal_plays(hand, top, sky):
 
 
 def play_match(seed, deals):
-    """Answers each prompt at random, often illegally, and returns all that was printed."""
+    """Answers each prompt at random, often illegally, and returns all that was printed or typed."""
     rng = random.Random(seed)
     command = [os.environ["PROGRAM"], "--seed", str(seed), "--deals", str(deals)]
     program = subprocess.Popen(command, stdin=subprocess.PIPE, stdout=subprocess.PIPE, text=True)
@@ -44,11 +57,51 @@ def play_match(seed, deals):
         lines.append(line)
         if line.startswith("  Your hand:"):
             hand = Counter(read_cards(re.sub(r"Your hand:|~~.*~~", "", line)))
-            choices = legal_plays(hand, None, sky=13) + [["pass"], ["hint"], rng.choice(GROUPS)]
+            groups = legal_plays(hand, None, sky=13) + [rng.choice(GROUPS)]
+            choices = [write_cards(group) for group in groups] + ["pass", "hint", "count", "score"]
         if line.startswith(("Your lead.", "Beat ")):
-            print(*rng.choice(choices), file=program.stdin, flush=True)
+            typed = rng.choice(choices)
+            lines.append(f"> {typed}\n")
+            print(typed, file=program.stdin, flush=True)
     assert program.wait() == 0
     return "".join(lines)
+
+
+def referee_questions(text, hands, top, sky, totals):
+    """Checks all that the player was shown in a turn, and returns the cards that they chose."""
+    sizes = [f"{name} {sum(hand.values())}" for name, hand in zip(NAMES[1:], hands[1:])]
+    assert f"  Cards left: {', '.join(sizes)}\n" in text
+    below, above = re.search(r"Your hand:(.*)~~.*~~(.*)", text).groups()
+    ranks = sorted(hands[0].elements())
+    assert read_cards(below) == [rank for rank in ranks if rank <= sky]
+    assert read_cards(above) == [rank for rank in ranks if rank > sky]
+
+    plays = {write_cards(group): group for group in legal_plays(hands[0], top, sky)}
+    moves = {**plays, "pass": []} if top else plays
+    questions = QUESTION.findall(text)
+    for question, _, _ in questions:
+        assert question.startswith("Beat ") == bool(top)
+        if top:
+            shown = re.fullmatch(r"Beat \w+'s (.*) with (.*), or pass\.", question)
+            assert read_cards(shown[1]) == top
+            assert sorted(re.split(", | or ", shown[2])) == sorted(plays)
+
+    for _, typed, reply in questions[:-1]:
+        assert reply and typed not in moves
+        if typed == "score":
+            assert reply == standings(totals)
+        elif typed == "count":
+            counts = read_cards(reply.split("Rivals hold:")[1])
+            assert counts == [sum(hand[rank] for hand in hands[1:]) for rank in DECK]
+        elif typed == "hint":
+            groups = [read_cards(group) for group in re.findall(r"\[(.*?)\]", reply)]
+            assert all(group in GROUPS for group in groups) and sorted(sum(groups, [])) == ranks
+            assert re.search(r"would (?:play )?(.*)\.", reply)[1] in moves
+
+    _, typed, reply = questions[-1]
+    assert typed in moves and not reply
+    seen[f"asked to {'follow' if top else 'lead'} under sky {sky}"] += 1
+    return moves[typed]
 
 
 def referee_deal(text, turn, totals):
@@ -63,10 +116,15 @@ def referee_deal(text, turn, totals):
     assert all(sum(hand.values()) == 13 for hand in hands)
 
     sky, top, passes = 7, None, 0
-    for name, cards, next_line in moves:
+    lead_ups = MOVE.split(text)[:: MOVE.groups + 1]  # The text that comes before each move.
+    for (name, cards, next_line), lead_up in zip(moves, lead_ups):
         assert all(hands) and name == NAMES[turn]
         group, legal = read_cards(cards), legal_plays(hands[turn], top, sky)
         assert group in legal if group else top or not legal
+        if name == "You" and legal:
+            assert group == referee_questions(lead_up, hands, top, sky, totals)
+        else:
+            assert not QUESTION.search(lead_up)
         whole_hand = sorted(hands[turn].elements())
         if name != "You" and whole_hand in legal:
             assert group == whole_hand
@@ -100,7 +158,7 @@ def referee_match(seed, deals):
     for index, text in enumerate(texts):
         try:
             referee_deal(text, index % 4, totals)
-        except AssertionError:
+        except Exception:
             print(f"seed {seed}, deal {text}")
             raise
 
@@ -112,3 +170,5 @@ signal.alarm(120)  # A prompt that's never flushed, or a deal that's stuck, woul
 for seed in range(60):
     referee_match(seed, deals=4)
 referee_match(seed=-1, deals=300)
+for sky in range(7, 15):
+    assert seen[f"asked to lead under sky {sky}"] and seen[f"asked to follow under sky {sky}"], seen
