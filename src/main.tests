@@ -71,6 +71,18 @@ test "the end of the input is the same as quitting" with scenarios {
   scenarios.run(main, autostart: false, () => { expect output_for("1") == output_for("1\nq\n8\n") })
 }
 
+test "a match with no seed prints one that replays it" with scenarios {
+  // Refused lines cost nothing, so these answer every question sooner or later.
+  answers = "1\n2\n3\n4\n5\n6\n7\n8\n9\n10\n11\n12\n13\npass\n".repeat(200)
+
+  scenarios.run(main, autostart: false, () => {
+    first = run_command("--deals 2", input: answers)
+    seed = first.stdout.cut_text("use --seed ").1 else panic("the match didn't finish")
+    expect run_command("--deals 2 --seed {seed.trim_suffix(".\n")}", input: answers) == first
+    expect run_command("--deals 2", input: answers) != first
+  })
+}
+
 test "a match needs a deal" with scenarios {
   scenarios.run(main, autostart: false, () => {
     expect run_command("--deals 0") == CommandResult {

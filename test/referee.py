@@ -47,19 +47,27 @@ def legal_plays(hand, top, sky):
     return [group for group in held if group[-1] <= sky and (not top or beats(group))]
 
 
-def play_match(seed, deals):
-    """Answers each prompt at random, often illegally, and returns all that was printed or typed."""
-    rng = random.Random(seed)
+def play_match(seed, deals, rng, leave_in_deal=None, farewell=""):
+    """Answers each prompt at random, often illegally, and returns all that was printed or typed.
+
+    At the first prompt of the deal `leave_in_deal`, it types the farewell and ends the input.
+    """
     command = [os.environ["PROGRAM"], "--seed", str(seed), "--deals", str(deals)]
     program = subprocess.Popen(command, stdin=subprocess.PIPE, stdout=subprocess.PIPE, text=True)
-    lines = []
+    lines, deal = [], 0
     for line in program.stdout:
         lines.append(line)
+        if line.startswith("===== Deal "):
+            deal += 1
         if line.startswith("  Your hand:"):
             hand = Counter(read_cards(re.sub(r"Your hand:|~~.*~~", "", line)))
             groups = legal_plays(hand, None, sky=13) + [rng.choice(GROUPS)]
             choices = [write_cards(group) for group in groups] + ["pass", "hint", "count", "score"]
-        if line.startswith(("Your lead.", "Beat ")):
+        is_question = line.startswith(("Your lead.", "Beat "))
+        if is_question and deal == leave_in_deal:
+            program.stdin.write(farewell)
+            program.stdin.close()
+        elif is_question:
             typed = rng.choice(choices)
             lines.append(f"> {typed}\n")
             print(typed, file=program.stdin, flush=True)
@@ -105,7 +113,10 @@ def referee_questions(text, hands, top, sky, totals):
 
 
 def referee_deal(text, turn, totals):
-    """Rebuilds the hands from what was played and what was left, and replays the deal."""
+    """Rebuilds the hands from what was played and what was left, and replays the deal.
+
+    Returns the hands as they were dealt.
+    """
     moves = MOVE.findall(text)
     rows = re.findall(r"^  (\w+) +([-+]?\d+) +([-+]?\d+)  (.*)$", text, re.M)
     assert [row[0] for row in rows] == NAMES
@@ -114,6 +125,7 @@ def referee_deal(text, turn, totals):
         hands[NAMES.index(name)].update(read_cards(cards))
     assert sum(hands, Counter()) == DECK
     assert all(sum(hand.values()) == 13 for hand in hands)
+    dealt = [hand.copy() for hand in hands]
 
     sky, top, passes = 7, None, 0
     lead_ups = MOVE.split(text)[:: MOVE.groups + 1]  # The text that comes before each move.
@@ -149,26 +161,53 @@ def referee_deal(text, turn, totals):
         assert int(change) == (sum(left) if seat == turn else -left[seat])
         totals[seat] += int(change)
         assert int(total) == totals[seat]
+    return dealt
 
 
-def referee_match(seed, deals):
-    output = play_match(seed, deals)
-    texts, totals = output.split("===== Deal ")[1:], [0] * 4
-    assert len(texts) == deals
+def referee_deals(seed, texts):
+    """Returns the cards of each of these finished deals, and the scores after them."""
+    cards, totals = [], [0] * 4
     for index, text in enumerate(texts):
         try:
-            referee_deal(text, index % 4, totals)
+            cards.append(referee_deal(text, index % 4, totals))
         except Exception:
             print(f"seed {seed}, deal {text}")
             raise
+    return cards, totals
+
+
+def referee_match(seed, deals):
+    """Returns the cards of each deal."""
+    output = play_match(seed, deals, random.Random(seed))
+    texts = output.split("===== Deal ")[1:]
+    assert len(texts) == deals
+    cards, totals = referee_deals(seed, texts)
+    assert all(earlier != later for earlier, later in zip(cards, cards[1:]))
 
     winners = [name for name, total in zip(NAMES, totals) if total == max(totals)]
     assert re.findall("|".join(NAMES), output.splitlines()[-1]) == winners
+    assert output.endswith(f" use --seed {seed}.\n")
+    return cards
+
+
+def referee_rematch(seed, cards, finished, farewell):
+    """Plays the same seed with other moves, and leaves once some deals are finished."""
+    output = play_match(seed, len(cards), random.Random(f"again {seed}"), finished + 1, farewell)
+    texts = output.split("===== Deal ")[1:]
+    assert len(texts) == finished + 1
+    cards_again, totals = referee_deals(seed, texts[:finished])
+    assert cards_again == cards[:finished], f"seed {seed} dealt other cards"
+    assert output.endswith(f"You put down the pestle. {standings(totals)}"), texts[-1]
+    seen["rematch deal after a win"] += sum(" and go out!" in text for text in texts[:-2])
 
 
 signal.alarm(120)  # A prompt that's never flushed, or a deal that's stuck, would hang the test.
 for seed in range(60):
-    referee_match(seed, deals=4)
-referee_match(seed=-1, deals=300)
+    cards = referee_match(seed, deals=4)
+    referee_rematch(seed, cards, finished=seed % 4, farewell=["quit\n", "q\n", ""][seed % 3])
+cards = referee_match(seed=-1, deals=300)
+referee_rematch(-1, cards, finished=100, farewell="quit\n")
+
+assert seen["rematch deal after a win"], seen
 for sky in range(7, 15):
     assert seen[f"asked to lead under sky {sky}"] and seen[f"asked to follow under sky {sky}"], seen
