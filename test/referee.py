@@ -14,8 +14,8 @@ NAMES = ["You", "Ama", "Kofi", "Esi"]
 DECK = Counter({rank: 4 for rank in range(1, 14)})
 GROUPS = [[rank] * size for rank in range(1, 14) for size in range(1, 5)]
 GROUPS += [list(range(low, high + 1)) for low in range(1, 14) for high in range(low + 2, 14)]
-# Finds who moved, the cards that they played, if any, and the line that follows.
-MOVE = re.compile(r"^(\w+) (?:plays? ([\d -]*\d)|pass|can't beat|ha\w+ nothing).*\n(?=(.*))", re.M)
+# Finds a move's line, who moved, the cards that they played, if any, and the line that follows.
+MOVE = re.compile(r"^((\w+) (?:plays? ([\d -]*\d)|pass|can't beat|ha\w+ nothing).*)\n(?=(.*))", re.M)
 # Finds a question, the line that was typed at it, and the reply.
 QUESTION = re.compile(r"^((?:Your lead|Beat ).*)\n> (.*)\n((?:(?!Your lead|Beat ).*\n)*)", re.M)
 seen = Counter()  # Counts the rare cases, to show that the matches reached them.
@@ -38,13 +38,44 @@ def standings(totals):
     return f"Scores: {', '.join(entries)}.\n"
 
 
+def does(seat, verb):
+    return f"{NAMES[seat]} {verb}{'s' if seat else ''}"
+
+
+def same_shape(a, b):
+    return (len(a), len(set(a))) == (len(b), len(set(b)))
+
+
 def legal_plays(hand, top, sky):
     def beats(group):
-        same_shape = (len(group), len(set(group))) == (len(top), len(set(top)))
-        return same_shape and group[-1] > top[-1]
+        return same_shape(group, top) and group[-1] > top[-1]
 
     held = [group for group in GROUPS if all(hand[rank] >= group.count(rank) for rank in group)]
     return [group for group in held if group[-1] <= sky and (not top or beats(group))]
+
+
+def pass_line(seat, top, can_play):
+    if not top:
+        return f"{NAMES[seat]} {'has' if seat else 'have'} nothing in reach to lead."
+    if seat:
+        return f"{NAMES[seat]} passes."
+    return "You pass." if can_play else "You can't beat that, and pass."
+
+
+def refusal(typed, hand, top, sky):
+    """Returns the reason that's due for a move that isn't legal."""
+    if typed == "pass":
+        return "You have the lead and a card in reach, so you can't pass."
+    group = read_cards(typed)
+    if Counter(group) - hand:
+        return "You don't hold those cards."
+    if group[-1] > sky:
+        return f"That would overshoot the sky, which is at {sky}."
+    if same_shape(group, top):
+        return f"That's no taller than {write_cards(top)}."
+    if top[0] != top[-1]:
+        return f"This round needs a run of {len(top)}."
+    return f"This round needs a {['lone card', 'pair', 'set of 3', 'set of 4'][len(top) - 1]}."
 
 
 def play_match(seed, deals, rng, leave_in_deal=None, farewell=""):
@@ -75,7 +106,7 @@ def play_match(seed, deals, rng, leave_in_deal=None, farewell=""):
     return "".join(lines)
 
 
-def referee_questions(text, hands, top, sky, totals):
+def referee_questions(text, hands, top, top_name, sky, totals):
     """Checks all that the player was shown in a turn, and returns the cards that they chose."""
     sizes = [f"{name} {sum(hand.values())}" for name, hand in zip(NAMES[1:], hands[1:])]
     assert f"  Cards left: {', '.join(sizes)}\n" in text
@@ -90,7 +121,7 @@ def referee_questions(text, hands, top, sky, totals):
     for question, _, _ in questions:
         assert question.startswith("Beat ") == bool(top)
         if top:
-            shown = re.fullmatch(r"Beat \w+'s (.*) with (.*), or pass\.", question)
+            shown = re.fullmatch(rf"Beat {top_name}'s (.*) with (.*), or pass\.", question)
             assert read_cards(shown[1]) == top
             assert sorted(re.split(", | or ", shown[2])) == sorted(plays)
 
@@ -105,6 +136,8 @@ def referee_questions(text, hands, top, sky, totals):
             groups = [read_cards(group) for group in re.findall(r"\[(.*?)\]", reply)]
             assert all(group in GROUPS for group in groups) and sorted(sum(groups, [])) == ranks
             assert re.search(r"would (?:play )?(.*)\.", reply)[1] in moves
+        else:
+            assert reply == refusal(typed, hands[0], top, sky) + "\n"
 
     _, typed, reply = questions[-1]
     assert typed in moves and not reply
@@ -121,20 +154,21 @@ def referee_deal(text, turn, totals):
     rows = re.findall(r"^  (\w+) +([-+]?\d+) +([-+]?\d+)  (.*)$", text, re.M)
     assert [row[0] for row in rows] == NAMES
     hands = [Counter(read_cards(row[3].replace("out", ""))) for row in rows]
-    for name, cards, _ in moves:
+    for _, name, cards, _ in moves:
         hands[NAMES.index(name)].update(read_cards(cards))
     assert sum(hands, Counter()) == DECK
     assert all(sum(hand.values()) == 13 for hand in hands)
     dealt = [hand.copy() for hand in hands]
 
-    sky, top, passes = 7, None, 0
+    assert text.splitlines()[1] == f"The sky hangs at 7. {does(turn, 'lead')}."
+    sky, top, top_name, passes = 7, None, None, 0
     lead_ups = MOVE.split(text)[:: MOVE.groups + 1]  # The text that comes before each move.
-    for (name, cards, next_line), lead_up in zip(moves, lead_ups):
+    for (line, name, cards, next_line), lead_up in zip(moves, lead_ups):
         assert all(hands) and name == NAMES[turn]
         group, legal = read_cards(cards), legal_plays(hands[turn], top, sky)
         assert group in legal if group else top or not legal
         if name == "You" and legal:
-            assert group == referee_questions(lead_up, hands, top, sky, totals)
+            assert group == referee_questions(lead_up, hands, top, top_name, sky, totals)
         else:
             assert not QUESTION.search(lead_up)
         whole_hand = sorted(hands[turn].elements())
@@ -142,16 +176,23 @@ def referee_deal(text, turn, totals):
             assert group == whole_hand
         hands[turn] -= Counter(group)
         if not hands[turn]:
+            assert line == f"{does(turn, 'play')} {cards} and {'goes' if turn else 'go'} out!"
             continue
 
-        passes = 0 if group else passes + 1
+        if group:
+            assert line == f"{does(turn, 'play')} {cards}."
+            top_name, passes = name, 0
+        else:
+            assert line == pass_line(turn, top, bool(legal))
+            passes += 1
         is_strike = bool(group) and group[-1] == sky
         is_round_won = bool(top) and passes == 3
         assert next_line.startswith("^^ THUMP!") == is_strike
         assert next_line.startswith(f"-- {NAMES[(turn + 1) % 4]} win") == is_round_won
         if is_strike:
             sky, top = sky + 1, None
-            assert next_line.endswith(f"rises to {sky}." if sky <= 13 else "beyond every card.")
+            rise = f"rises to {sky}" if sky <= 13 else "flees beyond every card"
+            assert next_line == f"^^ THUMP! {does(turn, 'strike')} the sky, and it {rise}."
         else:
             top, turn = None if is_round_won else group or top, (turn + 1) % 4
 
@@ -164,11 +205,12 @@ def referee_deal(text, turn, totals):
     return dealt
 
 
-def referee_deals(seed, texts):
+def referee_deals(seed, deals, texts):
     """Returns the cards of each of these finished deals, and the scores after them."""
     cards, totals = [], [0] * 4
     for index, text in enumerate(texts):
         try:
+            assert text.startswith(f"{index + 1} of {deals} =====\n")
             cards.append(referee_deal(text, index % 4, totals))
         except Exception:
             print(f"seed {seed}, deal {text}")
@@ -181,7 +223,7 @@ def referee_match(seed, deals):
     output = play_match(seed, deals, random.Random(seed))
     texts = output.split("===== Deal ")[1:]
     assert len(texts) == deals
-    cards, totals = referee_deals(seed, texts)
+    cards, totals = referee_deals(seed, deals, texts)
     assert all(earlier != later for earlier, later in zip(cards, cards[1:]))
 
     winners = [name for name, total in zip(NAMES, totals) if total == max(totals)]
@@ -195,7 +237,7 @@ def referee_rematch(seed, cards, finished, farewell):
     output = play_match(seed, len(cards), random.Random(f"again {seed}"), finished + 1, farewell)
     texts = output.split("===== Deal ")[1:]
     assert len(texts) == finished + 1
-    cards_again, totals = referee_deals(seed, texts[:finished])
+    cards_again, totals = referee_deals(seed, len(cards), texts[:finished])
     assert cards_again == cards[:finished], f"seed {seed} dealt other cards"
     assert output.endswith(f"You put down the pestle. {standings(totals)}"), texts[-1]
     seen["rematch deal after a win"] += sum(" and go out!" in text for text in texts[:-2])
