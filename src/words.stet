@@ -143,6 +143,12 @@ fn pass_text(view: View) -> Text {
   does(view.seat, "pass", "passes")
 }
 
+// The player can't tell a rival that's holding back from one that has no answer.
+pub proof fn a_pass_hides_the_hand(a: View, b: View) {
+  require a.seat == b.seat and a.seat != player and a.top == b.top
+  claim pass_text(a) == pass_text(b)
+}
+
 fn rise(deal: Deal) -> Text {
   if deal.sky > top_rank { return "and it flees beyond every card" }
   "and it rises to {deal.sky}"
