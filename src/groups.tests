@@ -14,6 +14,11 @@ test "a run isn't taken if it would leave more groups" {
   expect split_ranks([4, 4, 5, 6, 6]) == [play([4, 4]), play([5]), play([6, 6])]
 }
 
+test "of two splits with as many groups, the one with fewer lone cards is taken" {
+  expect split_ranks([1, 2, 3, 4, 4]) == [play([1, 2, 3]), play([4, 4])]
+  expect split_ranks([1, 1, 1, 2, 3, 3, 3]) == [play([1, 1]), play([3, 3]), play([1, 2, 3])]
+}
+
 test "an empty hand has no groups" { expect split_ranks([]).is_empty() }
 
 // Tries every choice of plays. Their order doesn't matter, so each choice is tried in just one.
