@@ -56,6 +56,19 @@ test "a shuffled deal has four hands of 13" (seed: Int, leader: Seat) {
   expect (deal.sky, deal.turn) == (7, leader)
 }
 
+test "the shuffle favors no seat, whoever leads" {
+  leader = each(0..seat_count)
+  var rng = random.new(leader), dealt = [[0; top_rank]; seat_count]
+  for _ in 0..1000 {
+    for seat, hand in Deal.shuffled(edit rng, leader).hands {
+      for rank in hand.ranks() { dealt[seat][rank - 1] += 1 }
+    }
+  }
+
+  // A seat gets one card of each rank in an average deal. The margin is five standard deviations.
+  expect dealt.all(counts => counts.all(count => 867 <= count <= 1133))
+}
+
 test "a deal ends even if everyone passes whenever they may" (seed: Int) {
   var rng = random.new(seed)
   var deal = Deal.shuffled(edit rng, 0), passes_in_a_row = 0
