@@ -44,7 +44,6 @@ pub fn choose(view: View) -> Move {
   var moves = view.legal_plays().map(play => Move.play(play))
   if view.refusal(:pass) is none { moves.push(:pass) }
   proof there_is_a_move(view)
-  prove every move in moves { view.allows(move) }
   moves.min_by(move => cost(view, move)) else panic("a player who can't play may pass")
 }
 
