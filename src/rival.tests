@@ -33,6 +33,16 @@ test "a rival doesn't feed a lone card to a player with one left" {
   expect choose(View { ..view, hand_sizes: [5, 1, 23, 23] }) is :play(lead) and lead.size == 2
 }
 
+test "a rival tries to block the next player's last card" {
+  view = view_of([2, 2, 8, 10, 11], sky: 14, top: [2])
+  expect choose(view) is :play(_)
+
+  // The next player holds one of these. Any of them beats the 2, but only two beat an 11.
+  unseen = Cards.of([8, 10, 11, 12, 13])
+  pile = Cards.counted_by(rank => 4 - view.hand.count(rank) - unseen.count(rank))
+  expect choose(View { ..view, pile, hand_sizes: [5, 1, 2, 2] }) == :play(play([11]))
+}
+
 // Sheds as many cards as it can, as low as it can.
 fn greedy_move(view: View) -> Move {
   most = view.legal_plays().min_by(one => (-one.size, one.height)) else return :pass
