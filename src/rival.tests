@@ -43,6 +43,27 @@ test "a rival tries to block the next player's last card" {
   expect choose(View { ..view, pile, hand_sizes: [5, 1, 2, 2] }) == :play(play([11]))
 }
 
+test "another player's short hand never scares a rival into passing" {
+  var rng = random.new(1)
+  for number in 0..100 {
+    var deal = Deal.shuffled(edit rng, leader: number % 4)
+    while not deal.is_over() {
+      view = deal.view()
+      (move, _) = take_turn(edit deal)
+      if move is :pass or view.top is none { continue }
+
+      for seat, size in view.hand_sizes {
+        if seat == view.seat { continue }
+        for fewer in 1..size {
+          var threatened = copy view
+          threatened.hand_sizes[seat] = fewer
+          expect choose(threatened) is :play(_)
+        }
+      }
+    }
+  }
+}
+
 // Sheds as many cards as it can, as low as it can.
 fn greedy_move(view: View) -> Move {
   most = view.legal_plays().min_by(one => (-one.size, one.height)) else return :pass
