@@ -22,6 +22,7 @@ SPEC.md is a short brief, so these are our readings of it. README.md has the rul
 - You lead the first deal, and play goes You, Ama, Kofi, Esi.
 - When you have no legal play, you pass without being asked.
 - A rival's pass doesn't tell you whether it could have beaten the play.
+- A rival never passes just because another player is about to go out.
 - A line that isn't a legal move gets a reason, and the question again. An empty line isn't a pass.
 - Cards can be typed in any order, with spaces or commas. `5-5` is refused, since it may mean a pair.
 - `p` and `q` are short for `pass` and `quit`, and `rules` and `?` are the same as `help`.

@@ -9,7 +9,7 @@ import ./rules { Move, Sky, View, strikes, there_is_a_move }
 const height_relief = 0.04  // A group is easier to shed for each step of height.
 const lead_worth = 0.6      // Winning the round lets it shed a group of its choice.
 const stranded_cost = 0.2   // This is for each lift that its tallest card still needs.
-const danger_cost = 1.0     // Another player might go out on top of its play.
+const danger_cost = 1.0     // Another player might go out on top of the play that it leaves.
 const way_out_worth = 10.0  // Winning the round would let it go out.
 
 // Makes the rival's move for the player whose turn it is.
@@ -49,15 +49,18 @@ pub fn choose(view: View) -> Move {
 
 // Estimates how many more turns the rival would need after this move.
 fn cost(view: View, move: Move) -> F64 {
-  :play(play) = move else return burden(view.hand, view.sky)
+  :play(play) = move else {
+    // A pass is no escape from danger, since it leaves an even lower play to beat.
+    risk = if view.top is some(top) { danger(view, top.play) } else { 0.0 }
+    return burden(view.hand, view.sky) + risk
+  }
 
   rest = view.hand.without(play)
   sky = if strikes(play, view.sky) { view.sky + 1 } else { view.sky }
   has_way_out = rest.as_play() is some(last) and last.height <= sky
   gain = if has_way_out { way_out_worth } else if view.top is none { 0.0 } else { lead_worth }
-  risk = if could_end_deal(view, play) { danger_cost } else { 0.0 }
   stands = chance_to_stand(view, play)
-  burden(rest, sky) - stands * gain + (1.0 - stands) * risk
+  burden(rest, sky) - stands * gain + (1.0 - stands) * danger(view, play)
 }
 
 fn burden(hand: Cards, sky: Sky) -> F64 {
@@ -67,7 +70,8 @@ fn burden(hand: Cards, sky: Sky) -> F64 {
   turns
 }
 
-// Whether another player would go out by beating this play.
-fn could_end_deal(view: View, play: Play) -> Bool {
-  any seat, size in view.hand_sizes { seat != view.seat and size == play.size }
+// A play is dangerous if another player would go out by beating it.
+fn danger(view: View, play: Play) -> F64 {
+  could_end_deal = any seat, size in view.hand_sizes { seat != view.seat and size == play.size }
+  if could_end_deal { danger_cost } else { 0.0 }
 }

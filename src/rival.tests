@@ -50,10 +50,12 @@ test "another player's short hand never scares a rival into passing" {
     while not deal.is_over() {
       view = deal.view()
       (move, _) = take_turn(edit deal)
-      if move is :pass or view.top is none { continue }
+      top = view.top else continue
+      if move is :pass { continue }
 
       for seat, size in view.hand_sizes {
-        if seat == view.seat { continue }
+        // The play may be a block of a hand that's just its size, and a smaller one needs no block.
+        if seat == view.seat or size == top.play.size { continue }
         for fewer in 1..size {
           var threatened = copy view
           threatened.hand_sizes[seat] = fewer
