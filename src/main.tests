@@ -71,15 +71,28 @@ test "the end of the input is the same as quitting" with scenarios {
   scenarios.run(main, autostart: false, () => { expect output_for("1") == output_for("1\nq\n8\n") })
 }
 
-test "a match with no seed prints one that replays it" with scenarios {
+fn finish_match(options: Str) -> CommandResult {
   // Refused lines cost nothing, so these answer every question sooner or later.
-  answers = "1\n2\n3\n4\n5\n6\n7\n8\n9\n10\n11\n12\n13\npass\n".repeat(200)
+  run_command(options, input: "1\n2\n3\n4\n5\n6\n7\n8\n9\n10\n11\n12\n13\npass\n".repeat(200))
+}
 
+fn replay_options(finished: CommandResult) -> Text {
+  advice = finished.stdout.cut_text("again, use ").1 else panic("the match didn't finish")
+  advice.trim_suffix(".\n")
+}
+
+test "a match with no seed prints one that replays it" with scenarios {
   scenarios.run(main, autostart: false, () => {
-    first = run_command("--deals 2", input: answers)
-    seed = first.stdout.cut_text("use --seed ").1 else panic("the match didn't finish")
-    expect run_command("--deals 2 --seed {seed.trim_suffix(".\n")}", input: answers) == first
-    expect run_command("--deals 2", input: answers) != first
+    first = finish_match("--deals 2")
+    expect finish_match("--deals 2 {replay_options(first)}") == first
+    expect finish_match("--deals 2") != first
+  })
+}
+
+test "the replay of a long match has its last deal" with scenarios {
+  scenarios.run(main, autostart: false, () => {
+    first = finish_match("--seed 3 --deals 5")
+    expect finish_match(replay_options(first)).stdout.contains("Deal 5 of 5")
   })
 }
 
