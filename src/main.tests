@@ -81,11 +81,20 @@ fn replay_options(finished: CommandResult) -> Text {
   advice.trim_suffix(".\n")
 }
 
-test "a match with no seed prints one that replays it" with scenarios {
+test "matches with no seed differ" with scenarios {
   scenarios.run(main, autostart: false, () => {
     first = finish_match("--deals 2")
-    expect finish_match("--deals 2 {replay_options(first)}") == first
     expect finish_match("--deals 2") != first
+  })
+}
+
+test "however a match was started, the options that it prints replay it" with scenarios {
+  deals = each("", "--deals 1", "--deals 2", "--deals 6")
+  seed = each("", "--seed 0", "--seed {Int.min_value()}", "--seed {Int.max_value()}")
+
+  scenarios.run(main, autostart: false, () => {
+    first = finish_match("{deals} {seed}")
+    expect finish_match(replay_options(first)) == first
   })
 }
 
