@@ -28,4 +28,4 @@ SPEC.md is a short brief, so these are our readings of it. README.md has the rul
 - `p` and `q` are short for `pass` and `quit`, and `rules` and `?` are the same as `help`.
 - Quitting, or the end of the input, prints the scores of the finished deals and exits with 0.
 - Players who tie for the top score share the match.
-- A finished match prints its seed. A seed fixes every deal's cards, however the earlier ones went.
+- A finished match prints the options that deal it again: its number of deals and its seed.

@@ -82,7 +82,8 @@ pub fn play_match(seed: Int, deals: DealCount) {
     Console.print("\n{words.settlement(deal, before, scores)}")
   }
 
-  Console.print("\n{words.verdict(scores)} To play these cards again, use --seed {seed}.")
+  options = "--deals {deals} --seed {seed}"
+  Console.print("\n{words.verdict(scores)} To play these cards again, use {options}.")
 }
 
 fn play_deal(edit deal: Deal, scores: Scores, edit input: io.Reader) {

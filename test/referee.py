@@ -228,7 +228,7 @@ def referee_match(seed, deals):
 
     winners = [name for name, total in zip(NAMES, totals) if total == max(totals)]
     assert re.findall("|".join(NAMES), output.splitlines()[-1]) == winners
-    assert output.endswith(f" use --seed {seed}.\n")
+    assert output.endswith(f" use --deals {deals} --seed {seed}.\n")
     return cards
 
 
