@@ -56,6 +56,11 @@ pub fn play_match(seed: Int, deals: DealCount) {
       and deal == played
   }
 
+  claim after play_deal returned _ { Scores.settle returned _ }
+
+  // Only quitting ends the match before its verdict.
+  claim if succeeds { words.verdict called or play_deal failed Quit(_) }
+
   // The scores that are shown, even on quitting, are those of all the finished deals.
   claim before words.standings(scores) {
     is_latest(scores) and Scores.settle.calls.size == Deal.shuffled.calls.size - 1
@@ -86,8 +91,14 @@ pub fn play_match(seed: Int, deals: DealCount) {
   Console.print("\n{words.verdict(scores)} To play these cards again, use {options}.")
 }
 
+spec fn asked_to_quit() -> Bool {
+  last command.parse returned :quit or last io.Reader.read_line returned none
+}
+
 fn play_deal(edit deal: Deal, scores: Scores, edit input: io.Reader) {
-  claim if succeeds { deal.is_over() }
+  // A finished deal is never given up, so its points can't be lost.
+  claim succeeds == deal.is_over()
+  claim if fails Quit(_) { asked_to_quit() }
 
   while not deal.is_over() {
     decreases deal.moves_left()  // However it's played, the deal ends.
@@ -128,6 +139,8 @@ fn player_turn(edit deal: Deal, scores: Scores, edit input: io.Reader) -> (Move,
   } else {
     deal == old deal
   }
+
+  claim if fails Quit(_) { asked_to_quit() }
 
   view = deal.view()
   if view.legal_plays().is_empty() {
