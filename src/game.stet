@@ -95,24 +95,48 @@ spec fn asked_to_quit() -> Bool {
   last command.parse returned :quit or last io.Reader.read_line returned none
 }
 
+// Whether the deal is as a turn just left it, or as it was dealt if there's been none.
+spec fn is_as_left(deal: Deal, dealt: Deal) -> Bool {
+  if play_turn called {
+    last play_turn(left, _, _) returned _ and deal == left
+  } else {
+    deal == dealt
+  }
+}
+
 fn play_deal(edit deal: Deal, scores: Scores, edit input: io.Reader) {
   // A finished deal is never given up, so its points can't be lost.
   claim succeeds == deal.is_over()
   claim if fails Quit(_) { asked_to_quit() }
 
+  // Nothing but its turns changes the deal.
+  claim before play_turn(current, _, _) { is_as_left(current, old deal) }
+  claim if succeeds { is_as_left(deal, old deal) }
+
   while not deal.is_over() {
+    invariant is_as_left(deal, old deal)
     decreases deal.moves_left()  // However it's played, the deal ends.
 
     spec start = deal
     before = deal.view()
-    (move, outcome) = if deal.turn == player {
-      player_turn(edit deal, scores, edit input)
-    } else {
-      rival.take_turn(edit deal)
-    }
-
+    (move, outcome) = play_turn(edit deal, scores, edit input)
     proof every_move_nears_the_end(start, move)
     Console.print(words.report(before, move, outcome, deal))
+  }
+}
+
+fn play_turn(edit deal: Deal, scores: Scores, edit input: io.Reader) -> (Move, Outcome) {
+  proved require not deal.is_over()
+
+  // A turn is one legal move.
+  claim if succeeds {
+    (old deal).view().allows(result.0) and deal == (old deal).after(result.0)
+  }
+
+  if deal.turn == player {
+    player_turn(edit deal, scores, edit input)
+  } else {
+    rival.take_turn(edit deal)
   }
 }
 
