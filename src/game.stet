@@ -7,7 +7,7 @@ import ./counting
 import ./deal { Deal, Outcome, every_move_nears_the_end }
 import ./groups
 import ./rival
-import ./rules { Move, Seat, seat_count }
+import ./rules { Move, Seat, View, seat_count }
 import ./scores { Scores }
 import ./words { player }
 
@@ -140,6 +140,10 @@ fn play_turn(edit deal: Deal, scores: Scores, edit input: io.Reader) -> (Move, O
   }
 }
 
+spec fn typed_a_legal_move(view: View) -> Bool {
+  any command.parse returned :move(typed) { view.allows(typed) }
+}
+
 // Asks until the player makes a legal move. A player who can only pass isn't asked.
 fn player_turn(edit deal: Deal, scores: Scores, edit input: io.Reader) -> (Move, Outcome) {
   proved require not deal.is_over() and deal.turn == player
@@ -155,6 +159,12 @@ fn player_turn(edit deal: Deal, scores: Scores, edit input: io.Reader) -> (Move,
 
   claim before command.parse(text) {
     last io.Reader.read_line returned some(line) and text == line.utf8_lossy()
+  }
+
+  // No line is skipped, and a legal move is taken the first time that it's typed.
+  claim before io.Reader.read_line {
+    io.Reader.read_line.calls.size == command.parse.calls.size
+      and not typed_a_legal_move((old deal).view())
   }
 
   // Only the move that's reported changes the deal, so hints and refused moves cost nothing.
