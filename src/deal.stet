@@ -54,7 +54,7 @@ proof fn deck_is_whole(rank: Rank) { claim deck.count_of(rank) == copies_of_rank
 pub fn Deal.shuffled(edit rng: random.Rng, leader: Seat) -> Deal {
   claim never panics
   claim every seat: Seat { result.hands[seat].size() == 13 }
-  claim result.sky == first_sky and result.top is none and result.turn == leader
+  claim result.sky == 7 and result.top is none and result.turn == leader
 
   var ranks = copy deck
   rng.shuffle(edit ranks)
