@@ -7,7 +7,7 @@ import ./counting
 import ./deal { Deal, Outcome, every_move_nears_the_end }
 import ./groups
 import ./rival
-import ./rules { Move, Seat, View, seat_count }
+import ./rules { Move, Seat, View, seat_count, there_is_a_move }
 import ./scores { Scores }
 import ./words { player }
 
@@ -40,6 +40,9 @@ spec fn is_latest(scores: Scores) -> Bool {
 }
 
 pub fn play_match(seed: Int, deals: DealCount) {
+  // The three functions do arithmetic on scores, which takes over 10^17 deals to overflow.
+  claim never panics except ["deep recursion", Scores.settle, words.settlement, words.standings]
+
   // The seed fixes every deal's cards, however the earlier ones went, and the first lead rotates.
   claim before Deal.shuffled(rng, leader) {
     identical(rng, rng_after(random.new(seed), Deal.shuffled.calls.size))
@@ -178,6 +181,7 @@ fn player_turn(edit deal: Deal, scores: Scores, edit input: io.Reader) -> (Move,
 
   view = deal.view()
   if view.legal_plays().is_empty() {
+    proof there_is_a_move(view)
     return (:pass, deal.make(:pass) catch _ { panic("a player who can't play may pass") })
   }
 
