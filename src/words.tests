@@ -50,6 +50,13 @@ test "a deal is told move by move, and then settled" {
   expect verdict(scores) == "Ama wins the match!"
 }
 
+test "the player can win the match" {
+  var deal = deal_of([4], [1], [2]), scores = Scores()
+  _ = deal.make(:play(play([4])))
+  scores.settle(deal)
+  expect verdict(scores) == "You win the match!"
+}
+
 test "a tied match is shared" {
   expect verdict(Scores()) == "You, Ama, Kofi and Esi share the match."
 }

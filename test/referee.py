@@ -14,10 +14,12 @@ NAMES = ["You", "Ama", "Kofi", "Esi"]
 DECK = Counter({rank: 4 for rank in range(1, 14)})
 GROUPS = [[rank] * size for rank in range(1, 14) for size in range(1, 5)]
 GROUPS += [list(range(low, high + 1)) for low in range(1, 14) for high in range(low + 2, 14)]
-# Finds a move's line, who moved, the cards that they played, if any, and the line that follows.
-MOVE = re.compile(r"^((\w+) (?:plays? ([\d -]*\d)|pass|can't beat|ha\w+ nothing).*)\n(?=(.*))", re.M)
+# Finds a move's line, who moved, and the cards that they played, if any.
+MOVE = re.compile(r"^((\w+) (?:plays? ([\d -]*\d)|pass|can't beat|ha\w+ nothing).*)\n", re.M)
 # Finds a question, the line that was typed at it, and the reply.
 QUESTION = re.compile(r"^((?:Your lead|Beat ).*)\n> (.*)\n((?:(?!Your lead|Beat ).*\n)*)", re.M)
+# Matches a whole hint, and finds the move that it suggests.
+HINT = re.compile(r"  Your groups:(?: \[[\d -]+\])+\n  A rival would (?:play )?(.*)\.\n")
 seen = Counter()  # Counts the rare cases, to show that the matches reached them.
 
 
@@ -32,14 +34,25 @@ def write_cards(group):
     return f"{group[0]}-{group[-1]}" if group[0] != group[-1] else " ".join(map(str, group))
 
 
+def signed(points):
+    return f"{points:+}" if points else "0"
+
+
 def standings(totals):
     ranked = sorted(zip(NAMES, totals), key=lambda entry: -entry[1])
-    entries = [f"{name} {total:+}" if total else f"{name} 0" for name, total in ranked]
+    entries = [f"{name} {signed(total)}" for name, total in ranked]
     return f"Scores: {', '.join(entries)}.\n"
 
 
 def does(seat, verb):
     return f"{NAMES[seat]} {verb}{'s' if seat else ''}"
+
+
+def verdict(totals):
+    *others, last = [seat for seat, total in enumerate(totals) if total == max(totals)]
+    if others:
+        return f"{', '.join(NAMES[seat] for seat in others)} and {NAMES[last]} share the match."
+    return f"{does(last, 'win')} the match!"
 
 
 def same_shape(a, b):
@@ -109,21 +122,22 @@ def play_match(seed, deals, rng, leave_in_deal=None, farewell=""):
 def referee_questions(text, hands, top, top_name, sky, totals):
     """Checks all that the player was shown in a turn, and returns the cards that they chose."""
     sizes = [f"{name} {sum(hand.values())}" for name, hand in zip(NAMES[1:], hands[1:])]
-    assert f"  Cards left: {', '.join(sizes)}\n" in text
-    below, above = re.search(r"Your hand:(.*)~~.*~~(.*)", text).groups()
     ranks = sorted(hands[0].elements())
-    assert read_cards(below) == [rank for rank in ranks if rank <= sky]
-    assert read_cards(above) == [rank for rank in ranks if rank > sky]
+    below = " ".join(str(rank) for rank in ranks if rank <= sky)
+    above = " ".join(str(rank) for rank in ranks if rank > sky)
+    drawn = f"{below}  ~~ sky {sky if sky <= 13 else 'far away'} ~~  {above}".strip()
+    assert QUESTION.sub("", text) == f"\n  Cards left: {', '.join(sizes)}\n  Your hand:  {drawn}\n"
 
     plays = {write_cards(group): group for group in legal_plays(hands[0], top, sky)}
     moves = {**plays, "pass": []} if top else plays
     questions = QUESTION.findall(text)
     for question, _, _ in questions:
-        assert question.startswith("Beat ") == bool(top)
         if top:
             shown = re.fullmatch(rf"Beat {top_name}'s (.*) with (.*), or pass\.", question)
             assert read_cards(shown[1]) == top
             assert sorted(re.split(", | or ", shown[2])) == sorted(plays)
+        else:
+            assert question == "Your lead. Play any set or run in reach."
 
     for _, typed, reply in questions[:-1]:
         assert reply and typed not in moves
@@ -135,7 +149,7 @@ def referee_questions(text, hands, top, top_name, sky, totals):
         elif typed == "hint":
             groups = [read_cards(group) for group in re.findall(r"\[(.*?)\]", reply)]
             assert all(group in GROUPS for group in groups) and sorted(sum(groups, [])) == ranks
-            assert re.search(r"would (?:play )?(.*)\.", reply)[1] in moves
+            assert HINT.fullmatch(reply)[1] in moves
         else:
             assert reply == refusal(typed, hands[0], top, sky) + "\n"
 
@@ -154,23 +168,25 @@ def referee_deal(text, turn, totals):
     rows = re.findall(r"^  (\w+) +([-+]?\d+) +([-+]?\d+)  (.*)$", text, re.M)
     assert [row[0] for row in rows] == NAMES
     hands = [Counter(read_cards(row[3].replace("out", ""))) for row in rows]
-    for _, name, cards, _ in moves:
+    for _, name, cards in moves:
         hands[NAMES.index(name)].update(read_cards(cards))
     assert sum(hands, Counter()) == DECK
     assert all(sum(hand.values()) == 13 for hand in hands)
     dealt = [hand.copy() for hand in hands]
 
-    assert text.splitlines()[1] == f"The sky hangs at 7. {does(turn, 'lead')}."
+    news = f"The sky hangs at 7. {does(turn, 'lead')}.\n"  # What's due before the next turn.
     sky, top, top_name, passes = 7, None, None, 0
-    lead_ups = MOVE.split(text)[:: MOVE.groups + 1]  # The text that comes before each move.
-    for (line, name, cards, next_line), lead_up in zip(moves, lead_ups):
+    *lead_ups, ending = MOVE.split(text)[:: MOVE.groups + 1]  # The text around the moves.
+    for (line, name, cards), lead_up in zip(moves, lead_ups):
+        assert lead_up.startswith(news)
+        shown = lead_up.removeprefix(news)
         assert all(hands) and name == NAMES[turn]
         group, legal = read_cards(cards), legal_plays(hands[turn], top, sky)
         assert group in legal if group else top or not legal
         if name == "You" and legal:
-            assert group == referee_questions(lead_up, hands, top, top_name, sky, totals)
+            assert group == referee_questions(shown, hands, top, top_name, sky, totals)
         else:
-            assert not QUESTION.search(lead_up)
+            assert not shown
         whole_hand = sorted(hands[turn].elements())
         if name != "You" and whole_hand in legal:
             assert group == whole_hand
@@ -187,21 +203,23 @@ def referee_deal(text, turn, totals):
             passes += 1
         is_strike = bool(group) and group[-1] == sky
         is_round_won = bool(top) and passes == 3
-        assert next_line.startswith("^^ THUMP!") == is_strike
-        assert next_line.startswith(f"-- {NAMES[(turn + 1) % 4]} win") == is_round_won
         if is_strike:
             sky, top = sky + 1, None
             rise = f"rises to {sky}" if sky <= 13 else "flees beyond every card"
-            assert next_line == f"^^ THUMP! {does(turn, 'strike')} the sky, and it {rise}."
+            news = f"^^ THUMP! {does(turn, 'strike')} the sky, and it {rise}.\n"
         else:
             top, turn = None if is_round_won else group or top, (turn + 1) % 4
+            news = f"-- {does(turn, 'win')} the round.\n" if is_round_won else ""
 
     assert not hands[turn]
     left = [sum(hand.values()) for hand in hands]
-    for seat, (_, change, total, _) in enumerate(rows):
-        assert int(change) == (sum(left) if seat == turn else -left[seat])
-        totals[seat] += int(change)
-        assert int(total) == totals[seat]
+    table = "         Deal  Match  Cards left\n"
+    for seat, hand in enumerate(hands):
+        change = sum(left) if seat == turn else -left[seat]
+        totals[seat] += change
+        held = " ".join(map(str, sorted(hand.elements()))) or "out"
+        table += f"  {NAMES[seat]:5}{signed(change):>6} {signed(totals[seat]):>6}  {held}\n"
+    assert ending == f"\n{table}\n"
     return dealt
 
 
@@ -210,8 +228,9 @@ def referee_deals(seed, deals, texts):
     cards, totals = [], [0] * 4
     for index, text in enumerate(texts):
         try:
-            assert text.startswith(f"{index + 1} of {deals} =====\n")
-            cards.append(referee_deal(text, index % 4, totals))
+            heading, rest = text.split("\n", 1)
+            assert heading == f"{index + 1} of {deals} ====="
+            cards.append(referee_deal(rest, index % 4, totals))
         except Exception:
             print(f"seed {seed}, deal {text}")
             raise
@@ -220,15 +239,14 @@ def referee_deals(seed, deals, texts):
 
 def referee_match(seed, deals):
     """Returns the cards of each deal."""
-    output = play_match(seed, deals, random.Random(seed))
-    texts = output.split("===== Deal ")[1:]
+    *lines, last_line = play_match(seed, deals, random.Random(seed)).splitlines(keepends=True)
+    texts = "".join(lines).split("===== Deal ")[1:]
     assert len(texts) == deals
     cards, totals = referee_deals(seed, deals, texts)
     assert all(earlier != later for earlier, later in zip(cards, cards[1:]))
 
-    winners = [name for name, total in zip(NAMES, totals) if total == max(totals)]
-    assert re.findall("|".join(NAMES), output.splitlines()[-1]) == winners
-    assert output.endswith(f" use --deals {deals} --seed {seed}.\n")
+    advice = f"To play these cards again, use --deals {deals} --seed {seed}."
+    assert last_line == f"{verdict(totals)} {advice}\n"
     return cards
 
 
