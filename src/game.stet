@@ -117,7 +117,6 @@ fn play_deal(edit deal: Deal, scores: Scores, edit input: io.Reader) {
   claim if succeeds { is_as_left(deal, old deal) }
 
   while not deal.is_over() {
-    invariant is_as_left(deal, old deal)
     decreases deal.moves_left()  // However it's played, the deal ends.
 
     spec start = deal
