@@ -130,9 +130,11 @@ fn play_deal(edit deal: Deal, scores: Scores, edit input: io.Reader) {
 fn play_turn(edit deal: Deal, scores: Scores, edit input: io.Reader) -> (Move, Outcome) {
   proved require not deal.is_over()
 
-  // A turn is one legal move.
+  // A turn is one legal move, or else changes nothing.
   claim if succeeds {
     (old deal).view().allows(result.0) and deal == (old deal).after(result.0)
+  } else {
+    deal == old deal
   }
 
   if deal.turn == player {
