@@ -5,9 +5,17 @@ SPEC.md is a short brief, so these are our readings of it. README.md has the rul
 - **What is a play's height?** We take its top card, and not the sum of its cards, so that each lift
   of the sky changes which cards can end a round.
 - **What happens when the tallest card strikes?** The sky still rises, to 14, where nothing reaches it.
-  The remaining rounds of that deal end by passing.
+  The remaining rounds of that deal end by passing. Among rivals, three deals in four get that far.
 - **Is "for good" longer than a deal?** We take it to be one deal. Each deal starts with a low sky.
 - **Do match scores outlast the program?** We keep them from deal to deal, and save nothing.
+- **Should a rival take a sure win that needs several plays?** The brief asks only that it goes out in
+  one, so it doesn't plan a chain of strikes. Leading with 7 to 13 under a sky of 11, it may play the 7,
+  though 7-11, 12 and 13 would win. Among rivals, one misses such a win and then loses in about 9% of
+  deals. A short search would find them all, and make the game harder.
+- **Should the first lead be drawn?** It's always yours. Among rivals, a deal's first leader wins 36% of
+  the time, so a match favors you unless its number of deals is a multiple of four.
+- **Should quitting print the seed?** Only a finished match does, so one that you started without
+  `--seed` and then left can't be dealt again.
 
 ## Rules that must always hold
 1. The sky never comes down during a deal, and a play that matches it raises it and wins the lead.
