@@ -1,30 +1,20 @@
 # Notes
 
 ## Open questions
-SPEC.md is a short brief, so these are our readings of it. README.md has the rules that they lead to.
-- **What is a play's height?** We take its top card, and not the sum of its cards, so that each lift
-  of the sky changes which cards can end a round.
-- **What happens when the tallest card strikes?** The sky still rises, to 14, where nothing reaches it.
-  The remaining rounds of that deal end by passing. Among rivals, three deals in four get that far.
-- **Is "for good" longer than a deal?** We take it to be one deal. Each deal starts with a low sky.
-- **Do match scores outlast the program?** We keep them from deal to deal, and save nothing.
-- **Should a rival take a sure win that needs several plays?** The brief asks only that it goes out in
-  one, so it doesn't plan a chain of strikes. Leading with 7 to 13 under a sky of 11, it may play the 7,
-  though 7-11, 12 and 13 would win. Among rivals, one misses such a win and then loses in about 9% of
-  deals. A short search would find them all, and make the game harder.
-- **Should the first lead be drawn?** It's always yours. Among rivals, a deal's first leader wins 36% of
-  the time, so a match favors you unless its number of deals is a multiple of four.
-- **Should quitting print the seed?** Only a finished match does, so one that you started without
-  `--seed` and then left can't be dealt again.
+None.
 
 ## Rules that must always hold
 1. The sky never comes down during a deal, and a play that matches it raises it and wins the lead.
 2. No play is taller than the sky.
 3. Every card is in exactly one place: one hand, or the pile.
-4. A rival always goes out when its whole hand is a legal play.
-5. Rivals don't cheat: they keep the same rules as I do, and never see another hand.
+4. At every strength, a rival goes out when its whole hand is a legal play.
+5. Rivals don't cheat: at every strength, they keep the same rules as I do, and never see another hand.
 6. A deal never gets stuck, and a move that's refused costs me nothing.
 7. Every point that one player wins is a point that another pays.
+8. A sure win is never wrong and never missed. However the hidden cards lie and whatever the others
+   do, I win the deal if I follow the one that the hint shows, and a sharp rival that has one wins.
+9. Strengths never change which cards a seed deals.
+10. No hint or move takes long enough to notice.
 
 ## Other rules that a player would notice
 - You lead the first deal, and play goes You, Ama, Kofi, Esi.
@@ -36,4 +26,14 @@ SPEC.md is a short brief, so these are our readings of it. README.md has the rul
 - `p` and `q` are short for `pass` and `quit`, and `rules` and `?` are the same as `help`.
 - Quitting, or the end of the input, prints the scores of the finished deals and exits with 0.
 - Players who tie for the top score share the match.
-- A finished match prints the options that deal it again: its number of deals and its seed.
+- Nothing is saved between runs.
+- Finishing, quitting or the end of the input prints the options that deal the match again: its
+  number of deals, its seed, and `--rivals` just as it was given, if it was.
+- `--rivals` takes one strength, three joined by commas, or `matched`, in lower case and with no
+  spaces. Anything else is refused before play, with exit 2. Without it, all are steady.
+- Each deal's heading names the strengths only if `--rivals` was given.
+- A gentle rival plays the lowest legal group of those that `hint` would show. With none it passes,
+  or if it may not, leads its lowest card alone.
+- A sharp rival starts its best sure win whenever it has one, and otherwise moves as a steady one does.
+- Matched rivals start gentle. All move up when you win a deal, and one that wins moves down.
+- The hint is the same at every strength: your best sure win, or else a steady rival's move.
