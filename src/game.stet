@@ -72,6 +72,7 @@ pub fn play_match(seed: Int, deals: DealCount) {
   claim before words.verdict(scores) { is_latest(scores) and Scores.settle.calls.size == deals }
 
   var input = io.stdin(), rng = random.new(seed), scores = Scores()
+  advice = words.replay_advice(deals, seed)
   Console.print(words.welcome)
   for index in 0..deals {
     invariant Deal.shuffled.calls.size == index
@@ -81,7 +82,7 @@ pub fn play_match(seed: Int, deals: DealCount) {
     var deal = Deal.shuffled(edit rng, leader: index % seat_count)
     Console.print("\n{words.deal_heading(index + 1, deals, deal)}")
     play_deal(edit deal, scores, edit input) catch Quit(_) {
-      Console.print("You put down the pestle. {words.standings(scores)}")
+      Console.print("You put down the pestle. {words.standings(scores)}\n{advice}")
       return
     }
 
@@ -90,8 +91,7 @@ pub fn play_match(seed: Int, deals: DealCount) {
     Console.print("\n{words.settlement(deal, before, scores)}")
   }
 
-  options = "--deals {deals} --seed {seed}"
-  Console.print("\n{words.verdict(scores)} To play these cards again, use {options}.")
+  Console.print("\n{words.verdict(scores)} {advice}")
 }
 
 spec fn asked_to_quit() -> Bool {

@@ -25,6 +25,7 @@ test "a strike lifts the sky, and the player leads again" with scenarios {
         Your hand:  2 4 8  ~~ sky 8 ~~  11 12 12
       Your lead. Play any set or run in reach.
       You put down the pestle. Scores: You 0, Ama 0, Kofi 0, Esi 0.
+      To play these cards again, use --deals 4 --seed 3.
 
       """)
   })
@@ -76,8 +77,8 @@ fn finish_match(options: Str) -> CommandResult {
   run_command(options, input: "1\n2\n3\n4\n5\n6\n7\n8\n9\n10\n11\n12\n13\npass\n".repeat(200))
 }
 
-fn replay_options(finished: CommandResult) -> Text {
-  advice = finished.stdout.cut_text("again, use ").1 else panic("the match didn't finish")
+fn replay_options(ended: CommandResult) -> Text {
+  advice = ended.stdout.cut_text("again, use ").1 else panic("no advice was printed")
   advice.trim_suffix(".\n")
 }
 
@@ -94,7 +95,17 @@ test "however a match was started, the options that it prints replay it" with sc
 
   scenarios.run(main, autostart: false, () => {
     first = finish_match("{deals} {seed}")
+    expect first.stdout.contains(" the match")
     expect finish_match(replay_options(first)) == first
+  })
+}
+
+test "a match with no seed can be dealt again after leaving it" with scenarios {
+  input = each("quit\n", "")
+
+  scenarios.run(main, autostart: false, () => {
+    first = run_command("", input: input)
+    expect run_command(replay_options(first), input: input) == first
   })
 }
 

@@ -181,3 +181,7 @@ pub fn verdict(scores: Scores) -> Text {
   if leaders is [winner] { return "{does(winner, "win", "wins")} the match!" }
   "{listed(leaders.map(seat => "{names[seat]}"), "and")} share the match."
 }
+
+pub fn replay_advice(deals: Int, seed: Int) -> Text {
+  "To play these cards again, use --deals {deals} --seed {seed}."
+}

@@ -55,6 +55,10 @@ def verdict(totals):
     return f"{does(last, 'win')} the match!"
 
 
+def advice(seed, deals):
+    return f"To play these cards again, use --deals {deals} --seed {seed}.\n"
+
+
 def same_shape(a, b):
     return (len(a), len(set(a))) == (len(b), len(set(b)))
 
@@ -245,8 +249,7 @@ def referee_match(seed, deals):
     cards, totals = referee_deals(seed, deals, texts)
     assert all(earlier != later for earlier, later in zip(cards, cards[1:]))
 
-    advice = f"To play these cards again, use --deals {deals} --seed {seed}."
-    assert last_line == f"{verdict(totals)} {advice}\n"
+    assert last_line == f"{verdict(totals)} {advice(seed, deals)}"
     return cards
 
 
@@ -257,7 +260,8 @@ def referee_rematch(seed, cards, finished, farewell):
     assert len(texts) == finished + 1
     cards_again, totals = referee_deals(seed, len(cards), texts[:finished])
     assert cards_again == cards[:finished], f"seed {seed} dealt other cards"
-    assert output.endswith(f"You put down the pestle. {standings(totals)}"), texts[-1]
+    last_lines = f"You put down the pestle. {standings(totals)}{advice(seed, len(cards))}"
+    assert output.endswith(last_lines), texts[-1]
     seen["rematch deal after a win"] += sum(" and go out!" in text for text in texts[:-2])
 
 
