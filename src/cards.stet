@@ -84,6 +84,9 @@ pub fn Play.count(self, rank: Rank) -> Size {
   }
 }
 
+// The lower of two plays has the lower height, then more cards, and then a set comes before a run.
+pub fn Play.order(self) -> (Int, Int, Bool) { (@height, -@size, @kind is :run) }
+
 pub fn Cards.holds(self, play: Play) -> Bool {
   claim result == every rank: Rank { play.count(rank) <= @count(rank) }
 

@@ -39,7 +39,7 @@ pub fn choose(view: View) -> Move {
     if view.hand.is_exactly(play) and view.allows(:play(play)) { result == :play(play) }
   }
 
-  if view.hand.as_play() is some(all) and view.refusal(:play(all)) is none { return :play(all) }
+  if view.way_out() is some(all) { return :play(all) }
 
   var moves = view.legal_plays().map(play => Move.play(play))
   if view.refusal(:pass) is none { moves.push(:pass) }

@@ -72,6 +72,23 @@ pub fn View.legal_plays(self) -> List<Play> {
   @hand.plays().filter(play => @refusal(:play(play)) is none)
 }
 
+// Returns the whole hand as one play, if that's legal.
+pub fn View.way_out(self) -> Play? {
+  all = try @hand.as_play()
+  if @refusal(:play(all)) is none { all } else { none }
+}
+
+// What the player sees next if this play wins its round with no answer.
+pub fn View.after_winning(self, play: Play) -> View {
+  require @hand.holds(play)
+
+  hand = @hand.without(play)
+  var hand_sizes = @hand_sizes
+  hand_sizes[@seat] = hand.size()
+  sky = if strikes(play, @sky) { @sky + 1 } else { @sky }
+  View { seat: @seat, hand, hand_sizes, pile: @pile.plus(play), top: none, sky }
+}
+
 // A player who can't play may pass.
 pub proof fn there_is_a_move(view: View) {
   claim view.allows(:pass) or not view.legal_plays().is_empty()
