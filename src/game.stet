@@ -9,6 +9,7 @@ import ./groups
 import ./rival
 import ./rules { Move, Seat, View, seat_count, there_is_a_move }
 import ./scores { Scores }
+import ./sure_win
 import ./words { player }
 
 pub type DealCount = Int where it >= 1, "must be at least 1"
@@ -204,7 +205,8 @@ fn player_turn(edit deal: Deal, scores: Scores, edit input: io.Reader) -> (Move,
 
         return (move, outcome)
       }
-      :hint => Console.print(words.hint(groups.split(view.hand), rival.choose(view)))
+      :hint =>
+        Console.print(words.hint(groups.split(view.hand), sure_win.best(view), rival.choose(view)))
       :count => Console.print(words.count(counting.unseen(view)))
       :score => Console.print(words.standings(scores))
       :help => Console.print(words.help)

@@ -124,3 +124,17 @@ test "a match needs a deal" with scenarios {
     }
   })
 }
+
+const hinted_match: [u8] = embed "../test/matches/hint.txt"
+
+fn expect_match(options: Str, input: Str, output: [u8]) {
+  expect run_command(options, input: input) == CommandResult { stdout: output.utf8_lossy() }
+}
+
+test "the hint shows a sure win once there is one, and following it wins" with scenarios {
+  input = "hint\n2\nhint\n7\nhint\n10 10\nhint\n7-9\nhint\n11\nhint\n1-5\n"
+
+  scenarios.run(main, autostart: false, () => {
+    expect_match("--deals 1 --seed 209", input, hinted_match)
+  })
+}

@@ -27,7 +27,7 @@ pub const help = """
     Whoever goes out collects a point from the others for each card they hold.
     Besides cards, you can type:
       pass   sit out this turn
-      hint   see your hand in groups, and what a rival would do with it
+      hint   see your hand in groups, and a sure win or what a rival would do
       count  see which cards the rivals hold between them
       score  see the match scores
       quit   stop playing
@@ -88,10 +88,16 @@ pub fn prompt(view: View) -> Text {
   "Beat {names[top.seat]}'s {play_text(top.play)} with {choices}, or pass."
 }
 
-pub fn hint(groups: [Play], move: Move) -> Text {
+// `move` is the advice for a player who has no sure win.
+pub fn hint(groups: [Play], sure_win: List<Play>?, move: Move) -> Text {
   texts = groups.sorted_by(group => group.height).map(group => "[{play_text(group)}]")
-  advice: Text = if move is :play(play) { "play {play_text(play)}" } else { "pass" }
-  "  Your groups: {texts.join(" ")}\n  A rival would {advice}."
+  advice: Text = match (sure_win, move) {
+    (some(plays), _) => "A sure win: {plays.map(play => play_text(play)).join(", then ")}"
+    (none, :play(play)) => "A rival would play {play_text(play)}"
+    (none, :pass) => "A rival would pass"
+  }
+
+  "  Your groups: {texts.join(" ")}\n  {advice}."
 }
 
 pub fn count(unseen: Cards) -> Text {

@@ -3,6 +3,7 @@
 
 The rules here are written from README.md, and share nothing with the program.
 """
+import functools
 import os
 import random
 import re
@@ -18,8 +19,10 @@ GROUPS += [list(range(low, high + 1)) for low in range(1, 14) for high in range(
 MOVE = re.compile(r"^((\w+) (?:plays? ([\d -]*\d)|pass|can't beat|ha\w+ nothing).*)\n", re.M)
 # Finds a question, the line that was typed at it, and the reply.
 QUESTION = re.compile(r"^((?:Your lead|Beat ).*)\n> (.*)\n((?:(?!Your lead|Beat ).*\n)*)", re.M)
-# Matches a whole hint, and finds the move that it suggests.
-HINT = re.compile(r"  Your groups:(?: \[[\d -]+\])+\n  A rival would (?:play )?(.*)\.\n")
+# Matches a whole hint, and finds the sure win that it shows, or else the move that it suggests.
+HINT = re.compile(
+    r"  Your groups:(?: \[[\d -]+\])+\n  A (?:sure win: (.*)|rival would (?:play )?(.*))\.\n"
+)
 seen = Counter()  # Counts the rare cases, to show that the matches reached them.
 
 
@@ -69,6 +72,33 @@ def legal_plays(hand, top, sky):
 
     held = [group for group in GROUPS if all(hand[rank] >= group.count(rank) for rank in group)]
     return [group for group in held if group[-1] <= sky and (not top or beats(group))]
+
+
+def lowness(group):
+    return group[-1], -len(group), group[0] != group[-1]
+
+
+def best_sure_win(hands, seat, top, sky):
+    """Returns the plays of this seat's best sure win, or None."""
+    others = hands[:seat] + hands[seat + 1 :]
+    hidden, longest = sum(others, Counter()), max(sum(hand.values()) for hand in others)
+
+    @functools.cache
+    def is_certain(group, sky):
+        return group[-1] == sky or len(group) > longest or not legal_plays(hidden, group, sky)
+
+    @functools.cache
+    def search(ranks, top, sky):
+        hand, wins = Counter(ranks), []
+        for group in legal_plays(hand, top, sky):
+            rest = tuple(sorted((hand - Counter(group)).elements()))
+            if not rest:
+                return [group]
+            if is_certain(tuple(group), sky) and (more := search(rest, (), sky + (group[-1] == sky))):
+                wins.append([group] + more)
+        return min(wins, key=lambda win: (len(win), list(map(lowness, win))), default=None)
+
+    return search(tuple(sorted(hands[seat].elements())), tuple(top or ()), sky)
 
 
 def pass_line(seat, top, can_play):
@@ -153,7 +183,12 @@ def referee_questions(text, hands, top, top_name, sky, totals):
         elif typed == "hint":
             groups = [read_cards(group) for group in re.findall(r"\[(.*?)\]", reply)]
             assert all(group in GROUPS for group in groups) and sorted(sum(groups, [])) == ranks
-            assert HINT.fullmatch(reply)[1] in moves
+            shown_win, suggestion = HINT.fullmatch(reply).groups()
+            if win := best_sure_win(hands, 0, top, sky):
+                assert shown_win == ", then ".join(map(write_cards, win))
+                seen["hint of a sure win in several plays"] += len(win) > 1
+            else:
+                assert suggestion in moves
         else:
             assert reply == refusal(typed, hands[0], top, sky) + "\n"
 
@@ -272,6 +307,6 @@ for seed in range(60):
 cards = referee_match(seed=-1, deals=300)
 referee_rematch(-1, cards, finished=100, farewell="quit\n")
 
-assert seen["rematch deal after a win"], seen
+assert seen["rematch deal after a win"] and seen["hint of a sure win in several plays"], seen
 for sky in range(7, 15):
     assert seen[f"asked to lead under sky {sky}"] and seen[f"asked to follow under sky {sky}"], seen
