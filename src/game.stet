@@ -141,7 +141,7 @@ fn play_turn(edit deal: Deal, scores: Scores, edit input: io.Reader) -> (Move, O
   if deal.turn == player {
     player_turn(edit deal, scores, edit input)
   } else {
-    rival.take_turn(edit deal)
+    rival.take_turn(edit deal, :steady)
   }
 }
 
@@ -205,8 +205,9 @@ fn player_turn(edit deal: Deal, scores: Scores, edit input: io.Reader) -> (Move,
 
         return (move, outcome)
       }
-      :hint =>
-        Console.print(words.hint(groups.split(view.hand), sure_win.best(view), rival.choose(view)))
+      :hint => Console.print(
+        words.hint(groups.split(view.hand), sure_win.best(view), rival.choose(view, :steady))
+      )
       :count => Console.print(words.count(counting.unseen(view)))
       :score => Console.print(words.standings(scores))
       :help => Console.print(words.help)

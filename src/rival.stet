@@ -4,8 +4,10 @@ import ./counting { chance_to_stand }
 import ./deal { Deal, Outcome }
 import ./groups
 import ./rules { Move, Sky, View, strikes, there_is_a_move }
+import ./strengths { Strength }
+import ./sure_win
 
-// What a rival weighs, in turns. These were chosen by playing deals against simpler players.
+// What a steady rival weighs, in turns. These were chosen by playing deals against simpler players.
 const height_relief = 0.04  // A group is easier to shed for each step of height.
 const lead_worth = 0.6      // Winning the round lets it shed a group of its choice.
 const stranded_cost = 0.2   // This is for each lift that its tallest card still needs.
@@ -13,14 +15,16 @@ const danger_cost = 1.0     // Another player might go out on top of the play th
 const way_out_worth = 10.0  // Winning the round would let it go out.
 
 // Makes the rival's move for the player whose turn it is.
-pub fn take_turn(edit deal: Deal) -> (Move, Outcome) {
+pub fn take_turn(edit deal: Deal, strength: Strength) -> (Move, Outcome) {
   proved require not deal.is_over()
   claim succeeds
   claim terminates
   claim never panics except ["deep recursion"]
 
   // The move depends only on what this seat can see, and nothing else is done to the deal.
-  claim succeeds and result.0 == choose((old deal).view()) and deal == (old deal).after(result.0)
+  claim succeeds
+    and result.0 == choose((old deal).view(), strength)
+    and deal == (old deal).after(result.0)
 
   // A rival always goes out when its whole hand is a legal play.
   claim every play: Play {
@@ -29,11 +33,11 @@ pub fn take_turn(edit deal: Deal) -> (Move, Outcome) {
     }
   }
 
-  move = choose(deal.view())
+  move = choose(deal.view(), strength)
   (move, deal.make(move))
 }
 
-pub fn choose(view: View) -> Move {
+pub fn choose(view: View, strength: Strength) -> Move {
   claim view.allows(result)
   claim every play: Play {
     if view.hand.is_exactly(play) and view.allows(:play(play)) { result == :play(play) }
@@ -41,6 +45,24 @@ pub fn choose(view: View) -> Move {
 
   if view.way_out() is some(all) { return :play(all) }
 
+  match strength {
+    :gentle => gentle_move(view)
+    :steady => steady_move(view)
+    :sharp => if sure_win.best(view) is some(plays) { :play(plays[0]) } else { steady_move(view) }
+  }
+}
+
+// It doesn't count cards, and breaks up a group only when it has to lead.
+fn gentle_move(view: View) -> Move {
+  legal = groups.split(view.hand).filter(group => view.refusal(:play(group)) is none)
+  if legal.min_by(group => group.order()) is some(group) { return :play(group) }
+  if view.refusal(:pass) is none { return :pass }
+
+  lowest = view.hand.lowest() else panic("a player who can't pass has a card")
+  :play(Play { kind: :set, size: 1, height: lowest })
+}
+
+fn steady_move(view: View) -> Move {
   var moves = view.legal_plays().map(play => Move.play(play))
   if view.refusal(:pass) is none { moves.push(:pass) }
   proof there_is_a_move(view)

@@ -98,7 +98,7 @@ test "in real deals, it finds the best of all the sure wins" {
       expect best(view) == expected
       if expected is some(plays) and plays.size >= 3 { long_wins += 1 }
 
-      _ = deal.make(rival.choose(view))
+      _ = deal.make(rival.choose(view, :steady))
     }
   }
 

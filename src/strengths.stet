@@ -1,0 +1,3 @@
+// How well the rivals play.
+
+pub type Strength = gentle | steady | sharp
