@@ -9,6 +9,7 @@ import ./groups
 import ./rival
 import ./rules { Move, Seat, View, seat_count, there_is_a_move }
 import ./scores { Scores }
+import ./strengths { Choice, Lineup, usual_lineup }
 import ./sure_win
 import ./words { player }
 
@@ -40,7 +41,7 @@ spec fn is_latest(scores: Scores) -> Bool {
   }
 }
 
-pub fn play_match(seed: Int, deals: DealCount) {
+pub fn play_match(seed: Int, deals: DealCount, rivals: Choice?) {
   // The three functions do arithmetic on scores, which takes over 10^17 deals to overflow.
   claim never panics except ["deep recursion", Scores.settle, words.settlement, words.standings]
 
@@ -50,13 +51,13 @@ pub fn play_match(seed: Int, deals: DealCount) {
       and leader == Deal.shuffled.calls.size % seat_count
   }
 
-  claim before play_deal(deal, _, _) { last Deal.shuffled returned dealt and deal == dealt }
+  claim before play_deal(deal, _, _, _) { last Deal.shuffled returned dealt and deal == dealt }
 
   // Each deal is settled once, as it ended, and on top of the deals before it.
   claim before Scores.settle(scores, deal) {
     is_latest(scores)
       and Scores.settle.calls.size == Deal.shuffled.calls.size - 1
-      and last play_deal(played, _, _) returned _
+      and last play_deal(played, _, _, _) returned _
       and deal == played
   }
 
@@ -73,7 +74,8 @@ pub fn play_match(seed: Int, deals: DealCount) {
   claim before words.verdict(scores) { is_latest(scores) and Scores.settle.calls.size == deals }
 
   var input = io.stdin(), rng = random.new(seed), scores = Scores()
-  advice = words.replay_advice(deals, seed)
+  lineup = rivals?.first_lineup else usual_lineup
+  advice = words.replay_advice(deals, seed, rivals)
   Console.print(words.welcome)
   for index in 0..deals {
     invariant Deal.shuffled.calls.size == index
@@ -81,8 +83,9 @@ pub fn play_match(seed: Int, deals: DealCount) {
     invariant Scores.settle.calls.size == index and is_latest(scores)
 
     var deal = Deal.shuffled(edit rng, leader: index % seat_count)
-    Console.print("\n{words.deal_heading(index + 1, deals, deal)}")
-    play_deal(edit deal, scores, edit input) catch Quit(_) {
+    shown_lineup: Lineup? = if rivals is none { none } else { lineup }
+    Console.print("\n{words.deal_heading(index + 1, deals, deal, shown_lineup)}")
+    play_deal(edit deal, lineup, scores, edit input) catch Quit(_) {
       Console.print("You put down the pestle. {words.standings(scores)}\n{advice}")
       return
     }
@@ -102,19 +105,19 @@ spec fn asked_to_quit() -> Bool {
 // Whether the deal is as a turn just left it, or as it was dealt if there's been none.
 spec fn is_as_left(deal: Deal, dealt: Deal) -> Bool {
   if play_turn called {
-    last play_turn(left, _, _) returned _ and deal == left
+    last play_turn(left, _, _, _) returned _ and deal == left
   } else {
     deal == dealt
   }
 }
 
-fn play_deal(edit deal: Deal, scores: Scores, edit input: io.Reader) {
+fn play_deal(edit deal: Deal, lineup: Lineup, scores: Scores, edit input: io.Reader) {
   // A finished deal is never given up, so its points can't be lost.
   claim succeeds == deal.is_over()
   claim if fails Quit(_) { asked_to_quit() }
 
   // Nothing but its turns changes the deal.
-  claim before play_turn(current, _, _) { is_as_left(current, old deal) }
+  claim before play_turn(current, _, _, _) { is_as_left(current, old deal) }
   claim if succeeds { is_as_left(deal, old deal) }
 
   while not deal.is_over() {
@@ -122,13 +125,18 @@ fn play_deal(edit deal: Deal, scores: Scores, edit input: io.Reader) {
 
     spec start = deal
     before = deal.view()
-    (move, outcome) = play_turn(edit deal, scores, edit input)
+    (move, outcome) = play_turn(edit deal, lineup, scores, edit input)
     proof every_move_nears_the_end(start, move)
     Console.print(words.report(before, move, outcome, deal))
   }
 }
 
-fn play_turn(edit deal: Deal, scores: Scores, edit input: io.Reader) -> (Move, Outcome) {
+fn play_turn(
+  edit deal: Deal,
+  lineup: Lineup,
+  scores: Scores,
+  edit input: io.Reader,
+) -> (Move, Outcome) {
   proved require not deal.is_over()
 
   // A turn is one legal move, or else changes nothing.
@@ -141,7 +149,7 @@ fn play_turn(edit deal: Deal, scores: Scores, edit input: io.Reader) -> (Move, O
   if deal.turn == player {
     player_turn(edit deal, scores, edit input)
   } else {
-    rival.take_turn(edit deal, :steady)
+    rival.take_turn(edit deal, lineup[deal.turn - 1])
   }
 }
 

@@ -3,6 +3,7 @@ import io
 import ./deal { Deal }
 import ./game
 import ./rival
+import ./strengths
 import ./words { player }
 
 // Every move goes through one of these two, whose claims say how it's chosen.
@@ -13,13 +14,19 @@ claim before rival.take_turn(deal, _) { deal.turn != player }
 data Options {
   deals: game.DealCount = 4,  // how many deals the match has
   seed: Int?,                 // shuffle the same way as an earlier match
+  rivals: strengths.Choice?,  // gentle, steady or sharp, or three of those joined by commas
 }
 
-Options is cli.Cli { deals as "--deals N", seed as "--seed N" }
+Options is cli.Cli {
+  deals as "--deals N", seed as "--seed N", rivals as "--rivals WHICH"
+}
 
 fn main() -> u8 {
   options = cli.read<Options>("pestle") catch e { return cli.report(e) }
   seed = options.seed else Random.below(1_000_000_000)
-  game.play_match(seed, options.deals) catch e { return io.report(1, "pestle: {e}") }
+  game.play_match(seed, options.deals, options.rivals) catch e {
+    return io.report(1, "pestle: {e}")
+  }
+
   0
 }

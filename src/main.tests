@@ -126,6 +126,10 @@ test "a match needs a deal" with scenarios {
 }
 
 const hinted_match: [u8] = embed "../test/matches/hint.txt"
+const gentle_match: [u8] = embed "../test/matches/gentle.txt"
+const sharp_match: [u8] = embed "../test/matches/sharp.txt"
+const mixed_match: [u8] = embed "../test/matches/mixed.txt"
+const unplayed_match: [u8] = embed "../test/matches/unplayed.txt"
 
 fn expect_match(options: Str, input: Str, output: [u8]) {
   expect run_command(options, input: input) == CommandResult { stdout: output.utf8_lossy() }
@@ -136,5 +140,55 @@ test "the hint shows a sure win once there is one, and following it wins" with s
 
   scenarios.run(main, autostart: false, () => {
     expect_match("--deals 1 --seed 209", input, hinted_match)
+  })
+}
+
+test "with no choice of rivals, neither the heading nor the advice has one" with scenarios {
+  scenarios.run(main, autostart: false, () => { expect_match("--seed 3", "", unplayed_match) })
+}
+
+test "one strength is for all three rivals" with scenarios {
+  scenarios.run(main, autostart: false, () => {
+    expect_match("--deals 1 --seed 236 --rivals gentle", "1\n6\n3\n3-5\n", gentle_match)
+    expect_match("--deals 1 --seed 273 --rivals sharp", "1\n5\n", sharp_match)
+  })
+}
+
+test "three strengths are for Ama, Kofi and Esi" with scenarios {
+  input = "7\n2-5\n10\n9 9\n12\n13 13 13\n10\nquit\n"
+
+  scenarios.run(main, autostart: false, () => {
+    expect_match("--deals 2 --seed 12 --rivals sharp,gentle,steady", input, mixed_match)
+  })
+}
+
+test "naming the usual strength changes only the headings and the advice" with scenarios {
+  spelling = each("steady", "steady,steady,steady")
+
+  scenarios.run(main, autostart: false, () => {
+    expected = finish_match("--seed 3").stdout
+      .replace("=====\n", "=====\nAma is steady, Kofi is steady and Esi is steady.\n")
+      .replace("--seed 3.", "--seed 3 --rivals {spelling}.")
+    expect finish_match("--seed 3 --rivals {spelling}").stdout == expected
+  })
+}
+
+test "any other choice of rivals is refused before play" with scenarios {
+  value = each(
+    "",
+    "Sharp",
+    "hard",
+    "gentle,",
+    "gentle,sharp",
+    "gentle,,sharp",
+    "gentle,steady,sharp,",
+    "gentle,steady,sharp,sharp",
+    "matched,gentle,sharp",
+    "matched,matched,matched",
+  )
+
+  scenarios.run(main, autostart: false, () => {
+    result = run_command("--seed 3 --rivals={value}")
+    expect result.exit_code == 2 and result.stdout == "" and result.stderr.contains("--rivals")
   })
 }

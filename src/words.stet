@@ -3,6 +3,7 @@ import ./cards { Cards, Play, Rank, top_rank }
 import ./deal { Deal, Outcome }
 import ./rules { Move, Refusal, Seat, View, seat_count }
 import ./scores { Scores }
+import ./strengths { Choice, Lineup }
 
 pub const player: Seat = 0
 
@@ -63,9 +64,14 @@ fn shape_text(play: Play) -> Text {
   }
 }
 
-pub fn deal_heading(number: Int, deals: Int, deal: Deal) -> Text {
-  "===== Deal {number} of {deals} =====\n"
-    + "The sky hangs at {deal.sky}. {does(deal.turn, "lead", "leads")}."
+pub fn deal_heading(number: Int, deals: Int, deal: Deal, shown_lineup: Lineup?) -> Text {
+  var heading = "===== Deal {number} of {deals} =====\n"
+  if shown_lineup is some(lineup) {
+    rivals = List.filled_by(lineup.size, at => "{names[at + 1]} is {lineup[at].name}")
+    heading.add("{listed(rivals, "and")}.\n")
+  }
+
+  heading + "The sky hangs at {deal.sky}. {does(deal.turn, "lead", "leads")}."
 }
 
 // Shows the hand with the sky drawn through it, so that the cards to its right are out of reach.
@@ -188,6 +194,7 @@ pub fn verdict(scores: Scores) -> Text {
   "{listed(leaders.map(seat => "{names[seat]}"), "and")} share the match."
 }
 
-pub fn replay_advice(deals: Int, seed: Int) -> Text {
-  "To play these cards again, use --deals {deals} --seed {seed}."
+pub fn replay_advice(deals: Int, seed: Int, rivals: Choice?) -> Text {
+  rivals_option: Text = if rivals is some(choice) { " --rivals {choice}" } else { "" }
+  "To play these cards again, use --deals {deals} --seed {seed}{rivals_option}."
 }
