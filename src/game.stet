@@ -9,7 +9,7 @@ import ./groups
 import ./rival
 import ./rules { Move, Seat, View, seat_count, there_is_a_move }
 import ./scores { Scores }
-import ./strengths { Choice, Lineup, usual_lineup }
+import ./strengths { Choice, Lineup, rematched, usual_lineup }
 import ./sure_win
 import ./words { player }
 
@@ -74,7 +74,7 @@ pub fn play_match(seed: Int, deals: DealCount, rivals: Choice?) {
   claim before words.verdict(scores) { is_latest(scores) and Scores.settle.calls.size == deals }
 
   var input = io.stdin(), rng = random.new(seed), scores = Scores()
-  lineup = rivals?.first_lineup else usual_lineup
+  var lineup = rivals?.first_lineup else usual_lineup
   advice = words.replay_advice(deals, seed, rivals)
   Console.print(words.welcome)
   for index in 0..deals {
@@ -93,6 +93,9 @@ pub fn play_match(seed: Int, deals: DealCount, rivals: Choice?) {
     before = scores
     scores.settle(deal)
     Console.print("\n{words.settlement(deal, before, scores)}")
+    if rivals is some(choice) and choice.is_matched {
+      lineup = rematched(lineup, winner: deal.turn)
+    }
   }
 
   Console.print("\n{words.verdict(scores)} {advice}")

@@ -14,7 +14,8 @@ claim before rival.take_turn(deal, _) { deal.turn != player }
 data Options {
   deals: game.DealCount = 4,  // how many deals the match has
   seed: Int?,                 // shuffle the same way as an earlier match
-  rivals: strengths.Choice?,  // gentle, steady or sharp, or three of those joined by commas
+  // gentle, steady or sharp, three of those joined by commas, or matched
+  rivals: strengths.Choice?,
 }
 
 Options is cli.Cli {

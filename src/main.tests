@@ -129,6 +129,7 @@ const hinted_match: [u8] = embed "../test/matches/hint.txt"
 const gentle_match: [u8] = embed "../test/matches/gentle.txt"
 const sharp_match: [u8] = embed "../test/matches/sharp.txt"
 const mixed_match: [u8] = embed "../test/matches/mixed.txt"
+const matched_match: [u8] = embed "../test/matches/matched.txt"
 const unplayed_match: [u8] = embed "../test/matches/unplayed.txt"
 
 fn expect_match(options: Str, input: Str, output: [u8]) {
@@ -159,6 +160,14 @@ test "three strengths are for Ama, Kofi and Esi" with scenarios {
 
   scenarios.run(main, autostart: false, () => {
     expect_match("--deals 2 --seed 12 --rivals sharp,gentle,steady", input, mixed_match)
+  })
+}
+
+test "matched rivals follow the results of the deals" with scenarios {
+  input = "4-7\n8\n9\n10\n11\n1-5\n7 7\n1\n7\n1 1\n6-8\n2\n"
+
+  scenarios.run(main, autostart: false, () => {
+    expect_match("--deals 3 --seed 105 --rivals matched", input, matched_match)
   })
 }
 

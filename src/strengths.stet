@@ -1,6 +1,12 @@
-// How well the rivals play.
+// How well the rivals play, and how that changes during a match.
+import ./rules { Seat }
+import ./words { player }
 
-pub type Strength = gentle | steady | sharp
+pub table Strength | up: Strength | down: Strength {
+  gentle           | :steady      | :gentle
+  steady           | :sharp       | :gentle
+  sharp            | :sharp       | :steady
+}
 
 // The strengths of Ama, Kofi and Esi, who have seats 1 to 3.
 pub type Lineup = [Strength; 3]
@@ -8,16 +14,24 @@ pub type Lineup = [Strength; 3]
 pub const usual_lineup: Lineup = [:steady, :steady, :steady]
 
 // A value of `--rivals`. It keeps its spelling, for the advice on a replay.
-pub type Choice { spelling: Text, pub readonly first_lineup: Lineup }
+pub type Choice {
+  spelling: Text,
+  pub readonly first_lineup: Lineup,
+  pub readonly is_matched: Bool = false,
+}
 
 pub Choice is Shown {
   fn text(self) -> Text { @spelling }
 }
 
 pub Choice is FromText {
-  misfit = "must be gentle, steady or sharp, or three of those joined by commas"
+  misfit = "must be gentle, steady or sharp, three of those joined by commas, or matched"
 
   fn read(text: Str) -> Choice? {
+    if text == "matched" {
+      return Choice { spelling: text, first_lineup: [:gentle, :gentle, :gentle], is_matched: true }
+    }
+
     var named = List<Strength>()
     for name in text.split(',') { named.push(try Strength.from_name(name)) }
 
@@ -27,4 +41,13 @@ pub Choice is FromText {
       else => none
     }
   }
+}
+
+// Returns the strengths that matched rivals have after a deal.
+pub fn rematched(lineup: Lineup, winner: Seat) -> Lineup {
+  if winner == player { return [lineup[0].up, lineup[1].up, lineup[2].up] }
+
+  var next = lineup
+  next[winner - 1] = lineup[winner - 1].down
+  next
 }
