@@ -12,6 +12,7 @@ import subprocess
 from collections import Counter
 
 NAMES = ["You", "Ama", "Kofi", "Esi"]
+STRENGTHS = ["gentle", "steady", "sharp"]
 DECK = Counter({rank: 4 for rank in range(1, 14)})
 GROUPS = [[rank] * size for rank in range(1, 14) for size in range(1, 5)]
 GROUPS += [list(range(low, high + 1)) for low in range(1, 14) for high in range(low + 2, 14)]
@@ -58,8 +59,25 @@ def verdict(totals):
     return f"{does(last, 'win')} the match!"
 
 
-def advice(seed, deals):
-    return f"To play these cards again, use --deals {deals} --seed {seed}.\n"
+def options(seed, deals, rivals):
+    return f"--deals {deals} --seed {seed}" + (f" --rivals {rivals}" if rivals else "")
+
+
+def advice(seed, deals, rivals):
+    return f"To play these cards again, use {options(seed, deals, rivals)}.\n"
+
+
+def first_strengths(rivals):
+    named = (rivals or "steady").replace("matched", "gentle").split(",")
+    return dict(zip(NAMES[1:], named * 3))
+
+
+def rematched(strengths, winner):
+    def moved(name):
+        step = 1 if winner == "You" else -1 if winner == name else 0
+        return STRENGTHS[min(max(STRENGTHS.index(strengths[name]) + step, 0), 2)]
+
+    return {name: moved(name) for name in strengths}
 
 
 def same_shape(a, b):
@@ -94,11 +112,35 @@ def best_sure_win(hands, seat, top, sky):
             rest = tuple(sorted((hand - Counter(group)).elements()))
             if not rest:
                 return [group]
-            if is_certain(tuple(group), sky) and (more := search(rest, (), sky + (group[-1] == sky))):
+            next_sky = sky + (group[-1] == sky)
+            if is_certain(tuple(group), sky) and (more := search(rest, (), next_sky)):
                 wins.append([group] + more)
         return min(wins, key=lambda win: (len(win), list(map(lowness, win))), default=None)
 
     return search(tuple(sorted(hands[seat].elements())), tuple(top or ()), sky)
+
+
+@functools.cache
+def best_splits(ranks):
+    """Returns every split into the fewest groups, with the fewest lone cards on a tie."""
+    if not ranks:
+        return [[]]
+    hand, splits = Counter(ranks), []
+    for group in legal_plays(hand, None, sky=13):
+        if group[0] == ranks[0]:
+            rest = tuple(sorted((hand - Counter(group)).elements()))
+            splits += [[group] + more for more in best_splits(rest)]
+    costs = [(len(split), sum(len(group) == 1 for group in split)) for split in splits]
+    return [split for split, cost in zip(splits, costs) if cost == min(costs)]
+
+
+def gentle_moves(ranks, legal, top):
+    """Returns a gentle rival's move for each split that it may have taken. A pass is []."""
+    last_resort = [ranks[0]] if legal and not top else []
+    return [
+        min((group for group in split if group in legal), key=lowness, default=last_resort)
+        for split in best_splits(tuple(ranks))
+    ]
 
 
 def pass_line(seat, top, can_play):
@@ -125,12 +167,12 @@ def refusal(typed, hand, top, sky):
     return f"This round needs a {['lone card', 'pair', 'set of 3', 'set of 4'][len(top) - 1]}."
 
 
-def play_match(seed, deals, rng, leave_in_deal=None, farewell=""):
+def play_match(seed, deals, rivals, rng, leave_in_deal=None, farewell=""):
     """Answers each prompt at random, often illegally, and returns all that was printed or typed.
 
     At the first prompt of the deal `leave_in_deal`, it types the farewell and ends the input.
     """
-    command = [os.environ["PROGRAM"], "--seed", str(seed), "--deals", str(deals)]
+    command = [os.environ["PROGRAM"], *options(seed, deals, rivals).split()]
     program = subprocess.Popen(command, stdin=subprocess.PIPE, stdout=subprocess.PIPE, text=True)
     lines, deal = [], 0
     for line in program.stdout:
@@ -198,10 +240,10 @@ def referee_questions(text, hands, top, top_name, sky, totals):
     return moves[typed]
 
 
-def referee_deal(text, turn, totals):
+def referee_deal(text, turn, strengths, totals):
     """Rebuilds the hands from what was played and what was left, and replays the deal.
 
-    Returns the hands as they were dealt.
+    Returns the hands as they were dealt, and who won.
     """
     moves = MOVE.findall(text)
     rows = re.findall(r"^  (\w+) +([-+]?\d+) +([-+]?\d+)  (.*)$", text, re.M)
@@ -215,6 +257,7 @@ def referee_deal(text, turn, totals):
 
     news = f"The sky hangs at 7. {does(turn, 'lead')}.\n"  # What's due before the next turn.
     sky, top, top_name, passes = 7, None, None, 0
+    sure_winner = None
     *lead_ups, ending = MOVE.split(text)[:: MOVE.groups + 1]  # The text around the moves.
     for (line, name, cards), lead_up in zip(moves, lead_ups):
         assert lead_up.startswith(news)
@@ -229,6 +272,12 @@ def referee_deal(text, turn, totals):
         whole_hand = sorted(hands[turn].elements())
         if name != "You" and whole_hand in legal:
             assert group == whole_hand
+        if strengths.get(name) == "gentle":
+            assert group in gentle_moves(whole_hand, legal, top)
+        if strengths.get(name) == "sharp" and (win := best_sure_win(hands, turn, top, sky)):
+            assert group == win[0] and sure_winner in (None, name)
+            sure_winner = name
+            seen["sharp rival's sure win in several plays"] += len(win) > 1
         hands[turn] -= Counter(group)
         if not hands[turn]:
             assert line == f"{does(turn, 'play')} {cards} and {'goes' if turn else 'go'} out!"
@@ -250,7 +299,7 @@ def referee_deal(text, turn, totals):
             top, turn = None if is_round_won else group or top, (turn + 1) % 4
             news = f"-- {does(turn, 'win')} the round.\n" if is_round_won else ""
 
-    assert not hands[turn]
+    assert not hands[turn] and sure_winner in (None, NAMES[turn])
     left = [sum(hand.values()) for hand in hands]
     table = "         Deal  Match  Cards left\n"
     for seat, hand in enumerate(hands):
@@ -259,43 +308,51 @@ def referee_deal(text, turn, totals):
         held = " ".join(map(str, sorted(hand.elements()))) or "out"
         table += f"  {NAMES[seat]:5}{signed(change):>6} {signed(totals[seat]):>6}  {held}\n"
     assert ending == f"\n{table}\n"
-    return dealt
+    return dealt, NAMES[turn]
 
 
-def referee_deals(seed, deals, texts):
+def referee_deals(seed, deals, rivals, texts):
     """Returns the cards of each of these finished deals, and the scores after them."""
-    cards, totals = [], [0] * 4
+    cards, totals, strengths = [], [0] * 4, first_strengths(rivals)
     for index, text in enumerate(texts):
         try:
-            heading, rest = text.split("\n", 1)
-            assert heading == f"{index + 1} of {deals} ====="
-            cards.append(referee_deal(rest, index % 4, totals))
+            heading = f"{index + 1} of {deals} =====\n"
+            if rivals:
+                heading += "Ama is {Ama}, Kofi is {Kofi} and Esi is {Esi}.\n".format(**strengths)
+            assert text.startswith(heading)
+            dealt, winner = referee_deal(text.removeprefix(heading), index % 4, strengths, totals)
+            cards.append(dealt)
+            if rivals == "matched":
+                seen[f"matched deal with a {strengths['Ama']} Ama"] += 1
+                strengths = rematched(strengths, winner)
         except Exception:
-            print(f"seed {seed}, deal {text}")
+            print(f"{options(seed, deals, rivals)}, deal {text}")
             raise
     return cards, totals
 
 
-def referee_match(seed, deals):
+def referee_match(seed, deals, rivals=None):
     """Returns the cards of each deal."""
-    *lines, last_line = play_match(seed, deals, random.Random(seed)).splitlines(keepends=True)
+    output = play_match(seed, deals, rivals, random.Random(seed))
+    *lines, last_line = output.splitlines(keepends=True)
     texts = "".join(lines).split("===== Deal ")[1:]
     assert len(texts) == deals
-    cards, totals = referee_deals(seed, deals, texts)
+    cards, totals = referee_deals(seed, deals, rivals, texts)
     assert all(earlier != later for earlier, later in zip(cards, cards[1:]))
 
-    assert last_line == f"{verdict(totals)} {advice(seed, deals)}"
+    assert last_line == f"{verdict(totals)} {advice(seed, deals, rivals)}"
     return cards
 
 
-def referee_rematch(seed, cards, finished, farewell):
+def referee_rematch(seed, cards, finished, farewell, rivals=None):
     """Plays the same seed with other moves, and leaves once some deals are finished."""
-    output = play_match(seed, len(cards), random.Random(f"again {seed}"), finished + 1, farewell)
+    deals, rng = len(cards), random.Random(f"again {seed}")
+    output = play_match(seed, deals, rivals, rng, finished + 1, farewell)
     texts = output.split("===== Deal ")[1:]
     assert len(texts) == finished + 1
-    cards_again, totals = referee_deals(seed, len(cards), texts[:finished])
+    cards_again, totals = referee_deals(seed, deals, rivals, texts[:finished])
     assert cards_again == cards[:finished], f"seed {seed} dealt other cards"
-    last_lines = f"You put down the pestle. {standings(totals)}{advice(seed, len(cards))}"
+    last_lines = f"You put down the pestle. {standings(totals)}{advice(seed, deals, rivals)}"
     assert output.endswith(last_lines), texts[-1]
     seen["rematch deal after a win"] += sum(" and go out!" in text for text in texts[:-2])
 
@@ -307,6 +364,13 @@ for seed in range(60):
 cards = referee_match(seed=-1, deals=300)
 referee_rematch(-1, cards, finished=100, farewell="quit\n")
 
+# These deal the same cards to rivals of each strength.
+for rivals in ["gentle", "sharp", "gentle,steady,sharp", "sharp,gentle,steady"]:
+    referee_rematch(-1, cards, finished=30, farewell="", rivals=rivals)
+assert referee_match(seed=-1, deals=100, rivals="matched") == cards[:100]
+
 assert seen["rematch deal after a win"] and seen["hint of a sure win in several plays"], seen
+assert seen["sharp rival's sure win in several plays"], seen
+assert all(seen[f"matched deal with a {strength} Ama"] for strength in STRENGTHS), seen
 for sky in range(7, 15):
     assert seen[f"asked to lead under sky {sky}"] and seen[f"asked to follow under sky {sky}"], seen
