@@ -29,11 +29,4 @@ None.
 - Nothing is saved between runs.
 - Finishing, quitting or the end of the input prints the options that deal the match again: its
   number of deals, its seed, and `--rivals` just as it was given, if it was.
-- `--rivals` takes one strength, three joined by commas, or `matched`, in lower case and with no
-  spaces. Anything else is refused before play, with exit 2. Without it, all are steady.
-- Each deal's heading names the strengths only if `--rivals` was given.
-- A gentle rival plays the lowest legal group of those that `hint` would show. With none it passes,
-  or if it may not, leads its lowest card alone.
-- A sharp rival starts its best sure win whenever it has one, and otherwise moves as a steady one does.
-- Matched rivals start gentle. All move up when you win a deal, and one that wins moves down.
-- The hint is the same at every strength: your best sure win, or else a steady rival's move.
+- The words for `--rivals` are in lower case, with no spaces. Anything else exits with 2 before play.

@@ -11,10 +11,15 @@ claim never uses Deal.make except [rival.take_turn, game.player_turn]
 claim before rival.take_turn(deal, _) { deal.turn != player }
 
 // Pestle and Sky: shed your cards before three rivals do, without overshooting the sky.
+//
+// A gentle rival plays its lowest legal group, and doesn't count cards.
+// A steady one counts cards and weighs each move. Without --rivals, all are steady.
+// A sharp one plays as a steady one does, but never misses a sure win.
+// Matched rivals start gentle. All move up when you win a deal, and one that wins moves down.
 data Options {
   deals: game.DealCount = 4,  // how many deals the match has
   seed: Int?,                 // shuffle the same way as an earlier match
-  // gentle, steady or sharp, three of those joined by commas, or matched
+  // gentle, steady or sharp for all; three with commas, for Ama, Kofi and Esi; or matched
   rivals: strengths.Choice?,
 }
 

@@ -201,3 +201,12 @@ test "any other choice of rivals is refused before play" with scenarios {
     expect result.exit_code == 2 and result.stdout == "" and result.stderr.contains("--rivals")
   })
 }
+
+test "both kinds of help name the option and each strength" with scenarios {
+  word = each("--rivals", "gentle", "steady", "sharp", "matched")
+
+  scenarios.run(main, autostart: false, () => {
+    expect run_command("--help").stdout.contains(word)
+    expect output_for("help\n").contains(word)
+  })
+}

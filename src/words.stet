@@ -26,9 +26,15 @@ pub const help = """
     When the other three pass in a row, you win the round and lead the next.
     Match the sky exactly to strike it: you lead at once, and it rises by one.
     Whoever goes out collects a point from the others for each card they hold.
+    A sure win is a series of plays that empties a hand, and that nobody can stop.
+    Start with --rivals to choose how well Ama, Kofi and Esi play:
+      gentle   plays its lowest legal group, and doesn't count cards
+      steady   counts cards and weighs each move (the default)
+      sharp    plays as steady does, but never misses a sure win
+      matched  starts gentle: all move up when you win, and one that wins moves down
     Besides cards, you can type:
       pass   sit out this turn
-      hint   see your hand in groups, and a sure win or what a rival would do
+      hint   see your hand in groups, and a sure win or a steady rival's move
       count  see which cards the rivals hold between them
       score  see the match scores
       quit   stop playing
