@@ -85,6 +85,13 @@ pub fn Play.count(self, rank: Rank) -> Size {
 }
 
 // The lower of two plays has the lower height, then more cards, and then a set comes before a run.
+pub spec fn Play.is_lower_than(self, other: Play) -> Bool {
+  if @height != other.height { return @height < other.height }
+  if @size != other.size { return @size > other.size }
+  @kind is :set and other.kind is :run
+}
+
+// A key that sorts lower plays first.
 pub fn Play.order(self) -> (Int, Int, Bool) { (@height, -@size, @kind is :run) }
 
 pub fn Cards.holds(self, play: Play) -> Bool {

@@ -74,6 +74,10 @@ pub fn View.legal_plays(self) -> List<Play> {
 
 // Returns the whole hand as one play, if that's legal.
 pub fn View.way_out(self) -> Play? {
+  claim every play: Play {
+    (result == play) == (@hand.is_exactly(play) and @allows(:play(play)))
+  }
+
   all = try @hand.as_play()
   if @refusal(:play(all)) is none { all } else { none }
 }
@@ -81,6 +85,8 @@ pub fn View.way_out(self) -> Play? {
 // What the player sees next if this play wins its round with no answer.
 pub fn View.after_winning(self, play: Play) -> View {
   require @hand.holds(play)
+  claim never panics
+  claim result.hand.size() == @hand.size() - play.size
 
   hand = @hand.without(play)
   var hand_sizes = @hand_sizes
