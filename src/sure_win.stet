@@ -52,6 +52,7 @@ fn search(view: View, edit known: Map<View, List<Play>?>) -> List<Play>? {
   proved require every position, answer in known { is_best(position, answer) }
   claim every position, answer in known { is_best(position, answer) }
   claim is_best(view, result)
+  claim if view.way_out() is some(all) { result is some(plays) and plays == [all] }
   claim terminates
   decreases view.hand.size()
 
