@@ -41,6 +41,17 @@ spec fn is_latest(scores: Scores) -> Bool {
   }
 }
 
+// Whether these are the strengths that the match started with, or that were last matched.
+spec fn is_due(lineup: Lineup, rivals: Choice?) -> Bool {
+  if rematched called {
+    last rematched returned latest and lineup == latest
+  } else if rivals is some(choice) {
+    lineup == choice.first_lineup
+  } else {
+    every strength in lineup { strength is :steady }
+  }
+}
+
 pub fn play_match(seed: Int, deals: DealCount, rivals: Choice?) {
   // The three functions do arithmetic on scores, which takes over 10^17 deals to overflow.
   claim never panics except ["deep recursion", Scores.settle, words.settlement, words.standings]
@@ -52,6 +63,26 @@ pub fn play_match(seed: Int, deals: DealCount, rivals: Choice?) {
   }
 
   claim before play_deal(deal, _, _, _) { last Deal.shuffled returned dealt and deal == dealt }
+
+  // Only matched rivals change strength, once after each deal and by who won it.
+  claim before play_deal(_, lineup, _, _) {
+    is_due(lineup, rivals)
+      and rematched.calls.size
+        == if rivals?.is_matched else false { Scores.settle.calls.size } else { 0 }
+  }
+
+  claim before rematched(lineup, winner) {
+    is_due(lineup, rivals) and last play_deal(played, _, _, _) returned _ and winner == played.turn
+  }
+
+  // The heading names the strengths that play, just when they were chosen.
+  claim before words.deal_heading(_, _, _, shown) {
+    if shown is some(lineup) {
+      rivals is not none and is_due(lineup, rivals)
+    } else {
+      rivals is none
+    }
+  }
 
   // Each deal is settled once, as it ended, and on top of the deals before it.
   claim before Scores.settle(scores, deal) {
@@ -81,6 +112,8 @@ pub fn play_match(seed: Int, deals: DealCount, rivals: Choice?) {
     invariant Deal.shuffled.calls.size == index
       and identical(rng, rng_after(random.new(seed), index))
     invariant Scores.settle.calls.size == index and is_latest(scores)
+    invariant is_due(lineup, rivals)
+    invariant rematched.calls.size == if rivals?.is_matched else false { index } else { 0 }
 
     var deal = Deal.shuffled(edit rng, leader: index % seat_count)
     shown_lineup: Lineup? = if rivals is none { none } else { lineup }
@@ -123,6 +156,8 @@ fn play_deal(edit deal: Deal, lineup: Lineup, scores: Scores, edit input: io.Rea
   claim before play_turn(current, _, _, _) { is_as_left(current, old deal) }
   claim if succeeds { is_as_left(deal, old deal) }
 
+  claim before play_turn(_, playing, _, _) { playing == lineup }
+
   while not deal.is_over() {
     decreases deal.moves_left()  // However it's played, the deal ends.
 
@@ -148,6 +183,8 @@ fn play_turn(
   } else {
     deal == old deal
   }
+
+  claim before rival.take_turn(_, strength) { strength == lineup[(old deal).turn - 1] }
 
   if deal.turn == player {
     player_turn(edit deal, scores, edit input)
@@ -188,6 +225,11 @@ fn player_turn(edit deal: Deal, scores: Scores, edit input: io.Reader) -> (Move,
     (old deal).view().allows(result.0) and deal == (old deal).after(result.0)
   } else {
     deal == old deal
+  }
+
+  // The hint is given the player's best sure win, and else a steady rival's move.
+  claim before words.hint(_, win, move) {
+    sure_win.is_best((old deal).view(), win) and move == rival.choose((old deal).view(), :steady)
   }
 
   claim if fails Quit(_) { asked_to_quit() }

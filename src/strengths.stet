@@ -45,6 +45,11 @@ pub Choice is FromText {
 
 // Returns the strengths that matched rivals have after a deal.
 pub fn rematched(lineup: Lineup, winner: Seat) -> Lineup {
+  claim every at, strength in lineup {
+    step = if winner == player { 1 } else if winner == at + 1 { -1 } else { 0 }
+    Int(result[at]) == (Int(strength) + step).clamp(0, 2)
+  }
+
   if winner == player { return [lineup[0].up, lineup[1].up, lineup[2].up] }
 
   var next = lineup
