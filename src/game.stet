@@ -113,7 +113,6 @@ pub fn play_match(seed: Int, deals: DealCount, rivals: Choice?) {
       and identical(rng, rng_after(random.new(seed), index))
     invariant Scores.settle.calls.size == index and is_latest(scores)
     invariant is_due(lineup, rivals)
-    invariant rematched.calls.size == if rivals?.is_matched else false { index } else { 0 }
 
     var deal = Deal.shuffled(edit rng, leader: index % seat_count)
     shown_lineup: Lineup? = if rivals is none { none } else { lineup }

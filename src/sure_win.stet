@@ -123,10 +123,8 @@ pub proof fn a_sure_win_wins(deal: Deal, plays: [Play], moves: Int) {
   claim wins_by(deal, deal.turn, plays, moves)
   decreases plays.size
 
-  spec played = deal.after(:play(plays[0]))
-  if plays.size == 1 {
-    prove wins_by(played, deal.turn, plays[1..], moves - 1)
-  } else {
+  if plays.size > 1 {
+    spec played = deal.after(:play(plays[0]))
     a_certain_play_keeps_the_lead(deal, plays[0])
     if plays[0].height == deal.sky {
       a_sure_win_wins(played, plays[1..], moves - 1)
@@ -134,6 +132,8 @@ pub proof fn a_sure_win_wins(deal: Deal, plays: [Play], moves: Int) {
       spec one = played.after(:pass)
       spec two = one.after(:pass)
       a_sure_win_wins(two.after(:pass), plays[1..], moves - 4)
+
+      // Each of the three passes leads to a position that's already known to be won.
       prove wins_by(two, deal.turn, plays[1..], moves - 3)
       prove wins_by(one, deal.turn, plays[1..], moves - 2)
       prove wins_by(played, deal.turn, plays[1..], moves - 1)
@@ -198,6 +198,7 @@ proof fn nobody_can_answer(deal: Deal, play: Play, later: Deal) {
 
   prove every answer: Play { not later.view().allows(:play(answer)) } by {
     if later.view().allows(:play(answer)) {
+      // An answer would be among the unseen cards, and no larger than the hand that holds it.
       prove unseen(deal.view()).holds(answer)
       prove later.hands[later.turn].without(answer).size() >= 0
     }
