@@ -1,7 +1,11 @@
 # Notes
 
 ## Open questions
-None.
+- **Should `--scores` take four numbers that don't add up to zero, such as `10,0,0,0`?** We refuse
+  them, as a value that can't be used. The ticket doesn't ask for that, but they'd hold points that
+  nobody paid, against rule 7, and no deals could have led to them. So a slip in your sums is caught,
+  but a head start has to be paid for, as in `9,-3,-3,-3`. To allow them, rule 7 would have to cover
+  only the points that are won during the match.
 
 ## Rules that must always hold
 1. The sky never comes down during a deal, and a play that matches it raises it and wins the lead.
@@ -10,11 +14,14 @@ None.
 4. At every strength, a rival goes out when its whole hand is a legal play.
 5. Rivals don't cheat: at every strength, they keep the same rules as I do, and never see another hand.
 6. A deal never gets stuck, and a move that's refused costs me nothing.
-7. Every point that one player wins is a point that another pays.
+7. Every point that one player wins is a point that another pays, so the scores add up to zero.
 8. A sure win is never wrong and never missed. However the hidden cards lie and whatever the others
    do, I win the deal if I follow the one that the hint shows, and a sharp rival that has one wins.
 9. Strengths never change which cards a seed deals.
 10. No hint or move takes long enough to notice.
+11. Every match score that's shown is the one that the player started with, plus their points from the
+    finished deals.
+12. The scores that I start from never change the cards, a rival's move or a hint.
 
 ## Other rules that a player would notice
 - You lead the first deal, and play goes You, Ama, Kofi, Esi.
@@ -24,9 +31,12 @@ None.
 - A line that isn't a legal move gets a reason, and the question again. An empty line isn't a pass.
 - Cards can be typed in any order, with spaces or commas. `5-5` is refused, since it may mean a pair.
 - `p` and `q` are short for `pass` and `quit`, and `rules` and `?` are the same as `help`.
-- Quitting, or the end of the input, prints the scores of the finished deals and exits with 0.
+- Quitting, or the end of the input, prints the match scores without the unfinished deal, and exits
+  with 0.
 - Players who tie for the top score share the match.
 - Nothing is saved between runs.
 - Finishing, quitting or the end of the input prints the options that deal the match again: its
-  number of deals, its seed, and `--rivals` just as it was given, if it was.
+  number of deals, its seed, and then any `--rivals` and `--scores`, just as they were given.
 - The words for `--rivals` are in lower case, with no spaces. Anything else exits with 2 before play.
+- With `--scores`, even `0,0,0,0`, a blank line and the line that `score` prints follow the welcome.
+- A number in `--scores` may have leading zeros, and `+0` and `-0` are zero.
