@@ -40,3 +40,25 @@ pub fn Scores.leaders(self) -> List<Seat> {
 
   leaders
 }
+
+type CarriedPoints = Int where -9999 <= it <= 9999  // A score may pass these during play.
+
+// A value of `--scores`. It keeps its spelling, for the advice on a replay.
+pub type Tally { spelling: Text, pub readonly scores: Scores }
+
+pub Tally is Shown {
+  fn text(self) -> Text { @spelling }
+}
+
+pub Tally is FromText {
+  misfit = "must be four whole numbers from -9999 to 9999 that add up to zero, joined by commas"
+
+  fn read(text: Str) -> Tally? {
+    var points = List<CarriedPoints>()
+    for number in text.split(',') { points.push(try CarriedPoints.of(try number.to_int())) }
+
+    [you, ama, kofi, esi] = points else return none
+    if you + ama + kofi + esi != 0 { return none }
+    Tally { spelling: text, scores: Scores { points: [you, ama, kofi, esi] } }
+  }
+}
