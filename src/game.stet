@@ -8,7 +8,7 @@ import ./deal { Deal, Outcome, every_move_nears_the_end }
 import ./groups
 import ./rival
 import ./rules { Move, Seat, View, seat_count, there_is_a_move }
-import ./scores { Scores }
+import ./scores { Scores, Tally }
 import ./strengths { Choice, Lineup, rematched, usual_lineup }
 import ./sure_win
 import ./words { player }
@@ -32,10 +32,12 @@ fn shuffled_once(take rng: random.Rng, leader: Seat) -> random.Rng {
   rng
 }
 
-// Whether these are the scores that the last finished deal left, or zeros if there's been none.
-spec fn is_latest(scores: Scores) -> Bool {
+// Whether these are the scores that the last finished deal left, or else the starting scores.
+spec fn is_latest(scores: Scores, carried: Tally?) -> Bool {
   if Scores.settle called {
     last Scores.settle(settled, _) returned _ and scores == settled
+  } else if carried is some(tally) {
+    scores == tally.scores
   } else {
     scores.points == [0, 0, 0, 0]
   }
@@ -52,7 +54,7 @@ spec fn is_due(lineup: Lineup, rivals: Choice?) -> Bool {
   }
 }
 
-pub fn play_match(seed: Int, deals: DealCount, rivals: Choice?) {
+pub fn play_match(seed: Int, deals: DealCount, rivals: Choice?, carried: Tally?) {
   // The three functions do arithmetic on scores, which takes over 10^17 deals to overflow.
   claim never panics except ["deep recursion", Scores.settle, words.settlement, words.standings]
 
@@ -86,7 +88,7 @@ pub fn play_match(seed: Int, deals: DealCount, rivals: Choice?) {
 
   // Each deal is settled once, as it ended, and on top of the deals before it.
   claim before Scores.settle(scores, deal) {
-    is_latest(scores)
+    is_latest(scores, carried)
       and Scores.settle.calls.size == Deal.shuffled.calls.size - 1
       and last play_deal(played, _, _, _) returned _
       and deal == played
@@ -99,19 +101,27 @@ pub fn play_match(seed: Int, deals: DealCount, rivals: Choice?) {
 
   // The scores that are shown, even on quitting, are those of all the finished deals.
   claim before words.standings(scores) {
-    is_latest(scores) and Scores.settle.calls.size == Deal.shuffled.calls.size - 1
+    is_latest(scores, carried)
+      and if Deal.shuffled called {
+        Scores.settle.calls.size == Deal.shuffled.calls.size - 1
+      } else {
+        carried is not none and Scores.settle never called
+      }
   }
 
-  claim before words.verdict(scores) { is_latest(scores) and Scores.settle.calls.size == deals }
+  claim before words.verdict(scores) {
+    is_latest(scores, carried) and Scores.settle.calls.size == deals
+  }
 
-  var input = io.stdin(), rng = random.new(seed), scores = Scores()
+  var input = io.stdin(), rng = random.new(seed), scores = carried?.scores else Scores()
   var lineup = rivals?.first_lineup else usual_lineup
-  advice = words.replay_advice(deals, seed, rivals)
+  advice = words.replay_advice(deals, seed, rivals, carried)
   Console.print(words.welcome)
+  if carried is not none { Console.print("\n{words.standings(scores)}") }
   for index in 0..deals {
     invariant Deal.shuffled.calls.size == index
       and identical(rng, rng_after(random.new(seed), index))
-    invariant Scores.settle.calls.size == index and is_latest(scores)
+    invariant Scores.settle.calls.size == index and is_latest(scores, carried)
     invariant is_due(lineup, rivals)
 
     var deal = Deal.shuffled(edit rng, leader: index % seat_count)

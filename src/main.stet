@@ -3,6 +3,7 @@ import io
 import ./deal { Deal }
 import ./game
 import ./rival
+import ./scores
 import ./strengths
 import ./words { player }
 
@@ -16,21 +17,25 @@ claim before rival.take_turn(deal, _) { deal.turn != player }
 // A steady one counts cards and weighs each move. Without --rivals, all are steady.
 // A sharp one plays as a steady one does, but never misses a sure win.
 // Matched rivals start gentle. All move up when you win a deal, and one that wins moves down.
+//
+// Scores that are carried over are each from -9999 to 9999, and must add up to zero.
 data Options {
   deals: game.DealCount = 4,  // how many deals the match has
   seed: Int?,                 // shuffle the same way as an earlier match
   // gentle, steady or sharp for all; three with commas, for Ama, Kofi and Esi; or matched
   rivals: strengths.Choice?,
+  // start from these four scores, for you, Ama, Kofi and Esi, as in 12,-3,-4,-5
+  scores: scores.Tally?,
 }
 
 Options is cli.Cli {
-  deals as "--deals N", seed as "--seed N", rivals as "--rivals WHICH"
+  deals as "--deals N", seed as "--seed N", rivals as "--rivals WHICH", scores as "--scores POINTS"
 }
 
 fn main() -> u8 {
   options = cli.read<Options>("pestle") catch e { return cli.report(e) }
   seed = options.seed else Random.below(1_000_000_000)
-  game.play_match(seed, options.deals, options.rivals) catch e {
+  game.play_match(seed, options.deals, options.rivals, options.scores) catch e {
     return io.report(1, "pestle: {e}")
   }
 

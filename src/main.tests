@@ -210,3 +210,64 @@ test "both kinds of help name the option and each strength" with scenarios {
     expect output_for("help\n").contains(word)
   })
 }
+
+const carried_match: [u8] = embed "../test/matches/carried.txt"
+const carried_quit_match: [u8] = embed "../test/matches/carried_quit.txt"
+const carried_tie_match: [u8] = embed "../test/matches/carried_tie.txt"
+const carried_zeros_match: [u8] = embed "../test/matches/carried_zeros.txt"
+const carried_limits_match: [u8] = embed "../test/matches/carried_limits.txt"
+
+test "carried scores count toward the winner of the match, or a tie" with scenarios {
+  scenarios.run(main, autostart: false, () => {
+    expect_match("--deals 1 --seed 43 --scores 32,-9,-10,-13", "score\n1 1\n5\n3\n", carried_match)
+
+    options = "--deals 1 --seed 1390 --rivals sharp --scores +3,-14,+15,-4"
+    expect_match(options, "1 1\n6-9\n1-4\n6\n", carried_tie_match)
+  })
+}
+
+test "carried scores start a new match, and still count on quitting" with scenarios {
+  options = "--scores -7,20,-13,0 --rivals matched --seed 37 --deals 3"
+
+  scenarios.run(main, autostart: false, () => {
+    expect_match(options, "7 7\n1-8\n10\n11\n12\nscore\nquit\n", carried_quit_match)
+  })
+}
+
+test "carried scores are shown even if they're all zero" with scenarios {
+  scenarios.run(main, autostart: false, () => {
+    expect_match("--seed 3 --scores 0,0,0,0", "", carried_zeros_match)
+  })
+}
+
+test "a score may pass the limits during play" with scenarios {
+  input = "1-7\n8\n9\n10 10 10\n11\n"
+
+  scenarios.run(main, autostart: false, () => {
+    expect_match("--deals 1 --seed 66 --scores 9999,-9999,0,0", input, carried_limits_match)
+  })
+}
+
+test "the printed options replay a match with carried scores" with scenarios {
+  scenarios.run(main, autostart: false, () => {
+    first = finish_match("--deals 2 --rivals matched --scores=-09999,+9999,-0,0")
+    expect finish_match(replay_options(first)) == first
+  })
+}
+
+test "scores that can't be used are refused before play" with scenarios {
+  value = each("5,-2,-3", "10000,-5000,-5000,0", "4,-4,0,0,", "10,0,0,0", "")
+
+  scenarios.run(main, autostart: false, () => {
+    result = run_command("--seed 3 --scores {value}")
+    expect result.exit_code == 2 and result.stdout == "" and result.stderr.contains("--scores")
+  })
+}
+
+test "--help explains carried scores" with scenarios {
+  phrase = each("--scores", "you, Ama, Kofi and Esi", "-9999 to 9999", "add up to zero")
+
+  scenarios.run(main, autostart: false, () => {
+    expect run_command("--help").stdout.contains(phrase)
+  })
+}

@@ -2,7 +2,7 @@
 import ./cards { Cards, Play, Rank, top_rank }
 import ./deal { Deal, Outcome }
 import ./rules { Move, Refusal, Seat, View, seat_count }
-import ./scores { Scores }
+import ./scores { Scores, Tally }
 import ./strengths { Choice, Lineup }
 
 pub const player: Seat = 0
@@ -200,7 +200,8 @@ pub fn verdict(scores: Scores) -> Text {
   "{listed(leaders.map(seat => "{names[seat]}"), "and")} share the match."
 }
 
-pub fn replay_advice(deals: Int, seed: Int, rivals: Choice?) -> Text {
+pub fn replay_advice(deals: Int, seed: Int, rivals: Choice?, carried: Tally?) -> Text {
   rivals_option: Text = if rivals is some(choice) { " --rivals {choice}" } else { "" }
-  "To play these cards again, use --deals {deals} --seed {seed}{rivals_option}."
+  scores_option: Text = if carried is some(tally) { " --scores {tally}" } else { "" }
+  "To play these cards again, use --deals {deals} --seed {seed}{rivals_option}{scores_option}."
 }
