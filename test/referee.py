@@ -59,12 +59,17 @@ def verdict(totals):
     return f"{does(last, 'win')} the match!"
 
 
-def options(seed, deals, rivals):
-    return f"--deals {deals} --seed {seed}" + (f" --rivals {rivals}" if rivals else "")
+def options(seed, deals, rivals, scores):
+    chosen = (f" --rivals {rivals}" if rivals else "") + (f" --scores {scores}" if scores else "")
+    return f"--deals {deals} --seed {seed}{chosen}"
 
 
-def advice(seed, deals, rivals):
-    return f"To play these cards again, use {options(seed, deals, rivals)}.\n"
+def advice(seed, deals, rivals, scores):
+    return f"To play these cards again, use {options(seed, deals, rivals, scores)}.\n"
+
+
+def first_totals(scores):
+    return [int(points) for points in (scores or "0,0,0,0").split(",")]
 
 
 def first_strengths(rivals):
@@ -167,12 +172,12 @@ def refusal(typed, hand, top, sky):
     return f"This round needs a {['lone card', 'pair', 'set of 3', 'set of 4'][len(top) - 1]}."
 
 
-def play_match(seed, deals, rivals, rng, leave_in_deal=None, farewell=""):
+def play_match(seed, deals, rivals, scores, rng, leave_in_deal=None, farewell=""):
     """Answers each prompt at random, often illegally, and returns all that was printed or typed.
 
     At the first prompt of the deal `leave_in_deal`, it types the farewell and ends the input.
     """
-    command = [os.environ["PROGRAM"], *options(seed, deals, rivals).split()]
+    command = [os.environ["PROGRAM"], *options(seed, deals, rivals, scores).split()]
     program = subprocess.Popen(command, stdin=subprocess.PIPE, stdout=subprocess.PIPE, text=True)
     lines, deal = [], 0
     for line in program.stdout:
@@ -311,9 +316,9 @@ def referee_deal(text, turn, strengths, totals):
     return dealt, NAMES[turn]
 
 
-def referee_deals(seed, deals, rivals, texts):
+def referee_deals(seed, deals, rivals, scores, texts):
     """Returns the cards of each of these finished deals, and the scores after them."""
-    cards, totals, strengths = [], [0] * 4, first_strengths(rivals)
+    cards, totals, strengths = [], first_totals(scores), first_strengths(rivals)
     for index, text in enumerate(texts):
         try:
             heading = f"{index + 1} of {deals} =====\n"
@@ -326,35 +331,50 @@ def referee_deals(seed, deals, rivals, texts):
                 seen[f"matched deal with a {strengths['Ama']} Ama"] += 1
                 strengths = rematched(strengths, winner)
         except Exception:
-            print(f"{options(seed, deals, rivals)}, deal {text}")
+            print(f"{options(seed, deals, rivals, scores)}, deal {text}")
             raise
     return cards, totals
 
 
-def referee_match(seed, deals, rivals=None):
+def referee_match(seed, deals, rivals=None, scores=None):
     """Returns the cards of each deal."""
-    output = play_match(seed, deals, rivals, random.Random(seed))
+    output = play_match(seed, deals, rivals, scores, random.Random(seed))
     *lines, last_line = output.splitlines(keepends=True)
     texts = "".join(lines).split("===== Deal ")[1:]
     assert len(texts) == deals
-    cards, totals = referee_deals(seed, deals, rivals, texts)
+    cards, totals = referee_deals(seed, deals, rivals, scores, texts)
     assert all(earlier != later for earlier, later in zip(cards, cards[1:]))
 
-    assert last_line == f"{verdict(totals)} {advice(seed, deals, rivals)}"
+    assert last_line == f"{verdict(totals)} {advice(seed, deals, rivals, scores)}"
     return cards
 
 
-def referee_rematch(seed, cards, finished, farewell, rivals=None):
+def referee_rematch(seed, cards, finished, farewell, rivals=None, scores=None):
     """Plays the same seed with other moves, and leaves once some deals are finished."""
     deals, rng = len(cards), random.Random(f"again {seed}")
-    output = play_match(seed, deals, rivals, rng, finished + 1, farewell)
+    output = play_match(seed, deals, rivals, scores, rng, finished + 1, farewell)
     texts = output.split("===== Deal ")[1:]
     assert len(texts) == finished + 1
-    cards_again, totals = referee_deals(seed, deals, rivals, texts[:finished])
+    cards_again, totals = referee_deals(seed, deals, rivals, scores, texts[:finished])
     assert cards_again == cards[:finished], f"seed {seed} dealt other cards"
-    last_lines = f"You put down the pestle. {standings(totals)}{advice(seed, deals, rivals)}"
-    assert output.endswith(last_lines), texts[-1]
+    parting = f"You put down the pestle. {standings(totals)}"
+    assert output.endswith(parting + advice(seed, deals, rivals, scores)), texts[-1]
     seen["rematch deal after a win"] += sum(" and go out!" in text for text in texts[:-2])
+
+
+def compare_with_fresh_match(seed, deals, rivals, scores):
+    """Types the same lines with and without carried scores. Only the scores may differ."""
+
+    def without_scores(output):
+        deals_played = output[output.index("===== Deal ") :].rsplit("\n", 2)[0]  # No verdict.
+        no_standings = re.sub(r"^Scores: .*", "Scores:", deals_played, flags=re.M)
+        return re.sub(r"^(  \w+ +[-+]\d+) +[-+]?\d+", r"\1", no_standings, flags=re.M)
+
+    fresh = play_match(seed, deals, rivals, None, random.Random(seed))
+    carried = play_match(seed, deals, rivals, scores, random.Random(seed))
+    welcome = fresh[: fresh.index("===== Deal ")]
+    assert carried.startswith(f"{welcome}{standings(first_totals(scores))}\n===== Deal 1 ")
+    assert without_scores(carried) == without_scores(fresh), options(seed, deals, rivals, scores)
 
 
 signal.alarm(120)  # A prompt that's never flushed, or a deal that's stuck, would hang the test.
@@ -368,6 +388,13 @@ referee_rematch(-1, cards, finished=100, farewell="quit\n")
 for rivals in ["gentle", "sharp", "gentle,steady,sharp", "sharp,gentle,steady"]:
     referee_rematch(-1, cards, finished=30, farewell="", rivals=rivals)
 assert referee_match(seed=-1, deals=100, rivals="matched") == cards[:100]
+
+# These start from carried scores, with the player ahead, behind and level.
+for scores in ["9999,-9999,9999,-9999", "-9999,9999,0,0", "+3,-14,+15,-4", "0,0,0,0"]:
+    for rivals in [None, "matched", "gentle,steady,sharp"]:
+        assert referee_match(-1, deals=6, rivals=rivals, scores=scores) == cards[:6]
+        compare_with_fresh_match(-1, deals=6, rivals=rivals, scores=scores)
+    referee_rematch(-1, cards, finished=7, farewell="quit\n", scores=scores)
 
 assert seen["rematch deal after a win"] and seen["hint of a sure win in several plays"], seen
 assert seen["sharp rival's sure win in several plays"], seen
