@@ -99,7 +99,7 @@ pub fn play_match(seed: Int, deals: DealCount, rivals: Choice?, carried: Tally?)
   // Only quitting ends the match before its verdict.
   claim if succeeds { words.verdict called or play_deal failed Quit(_) }
 
-  // The scores that are shown, even on quitting, are those of all the finished deals.
+  // The scores that are shown, even on quitting, are the starting ones plus every finished deal's.
   claim before words.standings(scores) {
     is_latest(scores, carried)
       and if Deal.shuffled called {
@@ -107,6 +107,16 @@ pub fn play_match(seed: Int, deals: DealCount, rivals: Choice?, carried: Tally?)
       } else {
         carried is not none and Scores.settle never called
       }
+  }
+
+  // A deal's table is given the scores from just before that deal, and just after it.
+  claim before play_deal(_, _, scores, _) { is_latest(scores, carried) }
+  claim before words.settlement(deal, earlier, scores) {
+    is_latest(scores, carried)
+      and Scores.settle.calls.size == Deal.shuffled.calls.size
+      and last play_deal(played, _, during, _) returned _
+      and deal == played
+      and earlier == during
   }
 
   claim before words.verdict(scores) {
@@ -236,9 +246,12 @@ fn player_turn(edit deal: Deal, scores: Scores, edit input: io.Reader) -> (Move,
     deal == old deal
   }
 
-  // The hint is given the player's best sure win, and else a steady rival's move.
-  claim before words.hint(_, win, move) {
-    sure_win.is_best((old deal).view(), win) and move == rival.choose((old deal).view(), :steady)
+  // The hint is given the player's groups, their best sure win, and else a steady rival's move.
+  // All three come from the view alone, so the scores can't change them.
+  claim before words.hint(split, win, move) {
+    split == groups.split((old deal).view().hand)
+      and sure_win.is_best((old deal).view(), win)
+      and move == rival.choose((old deal).view(), :steady)
   }
 
   claim if fails Quit(_) { asked_to_quit() }

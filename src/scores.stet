@@ -50,10 +50,27 @@ pub Tally is Shown {
   fn text(self) -> Text { @spelling }
 }
 
+// Whether these spell four whole numbers that are in range, and that add up to zero.
+spec fn is_usable(numbers: [Str]) -> Bool {
+  if numbers.size != 4 { return false }
+  a = numbers[0].to_int() else return false
+  b = numbers[1].to_int() else return false
+  c = numbers[2].to_int() else return false
+  d = numbers[3].to_int() else return false
+  [a, b, c, d].all(points => -9999 <= points <= 9999) and a + b + c + d == 0
+}
+
 pub Tally is FromText {
   misfit = "must be four whole numbers from -9999 to 9999 that add up to zero, joined by commas"
 
   fn read(text: Str) -> Tally? {
+    spec numbers = text.split(',').list()
+    claim (result is not none) == is_usable(numbers)
+    claim if result is some(tally) {
+      tally.spelling == text
+        and every seat: Seat { numbers[seat].to_int() == tally.scores.points[seat] }
+    }
+
     var points = List<CarriedPoints>()
     for number in text.split(',') { points.push(try CarriedPoints.of(try number.to_int())) }
 
