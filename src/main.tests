@@ -271,3 +271,40 @@ test "--help explains carried scores" with scenarios {
     expect run_command("--help").stdout.contains(phrase)
   })
 }
+
+const left_match: [u8] = embed "../test/matches/left.txt"
+const left_unplayed_match: [u8] = embed "../test/matches/left_unplayed.txt"
+const left_respelled_match: [u8] = embed "../test/matches/left_respelled.txt"
+const left_at_limits_match: [u8] = embed "../test/matches/left_at_limits.txt"
+const left_level_match: [u8] = embed "../test/matches/left_level.txt"
+const finished_match: [u8] = embed "../test/matches/finished.txt"
+
+test "quitting shows the scores to carry over, in the order of the seats" with scenarios {
+  scenarios.run(main, autostart: false, () => {
+    expect_match("--deals 4 --seed 205", "2\npass\n7\nscore\nquit\n", left_match)
+  })
+}
+
+test "the scores to carry over are written plainly, even if no deal was finished" with scenarios {
+  scenarios.run(main, autostart: false, () => {
+    expect_match("--deals 3 --seed 3 --scores -11,-6,26,-9", "", left_unplayed_match)
+
+    options = "--deals 4 --seed 3 --rivals matched --scores -07,+7,-0,0"
+    expect_match(options, "quit\n", left_respelled_match)
+  })
+}
+
+test "scores that are at the limits can be carried over" with scenarios {
+  input = "1-7\n8\n7-9\n10\n4\n"
+
+  scenarios.run(main, autostart: false, () => {
+    expect_match("--deals 2 --seed 202 --scores 9960,-9986,17,9", input, left_at_limits_match)
+  })
+}
+
+test "there's no advice on carrying over four zeros, or after a finished match" with scenarios {
+  scenarios.run(main, autostart: false, () => {
+    expect_match("--deals 2 --seed 205 --scores 11,6,-26,9", "2\npass\n7\nquit\n", left_level_match)
+    expect_match("--deals 1 --seed 205 --scores -3,12,-4,-5", "2\npass\n7\n", finished_match)
+  })
+}

@@ -76,4 +76,5 @@ Beat Esi's 2 with 3, 4, 6, 7 or 8, or pass.
 Scores: You +21, Ama +11, Esi -9, Kofi -23.
 Beat Esi's 2 with 3, 4, 6, 7 or 8, or pass.
 You put down the pestle. Scores: You +21, Ama +11, Esi -9, Kofi -23.
+To carry these scores over, use --scores 21,11,-23,-9.
 To play these cards again, use --deals 3 --seed 37 --rivals matched --scores -7,20,-13,0.

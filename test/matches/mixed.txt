@@ -82,4 +82,5 @@ Esi passes.
   Your hand:  1 2 2 5 6 6  ~~ sky 7 ~~  9 10 10 11 11 13 13
 Beat Kofi's 3 3 with 6 6, or pass.
 You put down the pestle. Scores: You +20, Esi -4, Ama -6, Kofi -10.
+To carry these scores over, use --scores 20,-6,-10,-4.
 To play these cards again, use --deals 2 --seed 12 --rivals sharp,gentle,steady.
