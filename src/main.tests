@@ -72,10 +72,10 @@ test "the end of the input is the same as quitting" with scenarios {
   scenarios.run(main, autostart: false, () => { expect output_for("1") == output_for("1\nq\n8\n") })
 }
 
-fn finish_match(options: Str) -> CommandResult {
-  // Refused lines cost nothing, so these answer every question sooner or later.
-  run_command(options, input: "1\n2\n3\n4\n5\n6\n7\n8\n9\n10\n11\n12\n13\npass\n".repeat(200))
-}
+// Refused lines cost nothing, so these answer every question sooner or later.
+const answers = "1\n2\n3\n4\n5\n6\n7\n8\n9\n10\n11\n12\n13\npass\n"
+
+fn finish_match(options: Str) -> CommandResult { run_command(options, input: answers.repeat(200)) }
 
 fn replay_options(ended: CommandResult) -> Text {
   advice = ended.stdout.cut_text("again, use ").1 else panic("no advice was printed")
@@ -306,5 +306,48 @@ test "there's no advice on carrying over four zeros, or after a finished match" 
   scenarios.run(main, autostart: false, () => {
     expect_match("--deals 2 --seed 205 --scores 11,6,-26,9", "2\npass\n7\nquit\n", left_level_match)
     expect_match("--deals 1 --seed 205 --scores -3,12,-4,-5", "2\npass\n7\n", finished_match)
+  })
+}
+
+type Points = Int where -9999 <= it <= 9999
+type Repeats = Int where 0 <= it <= 40
+
+// A match that's left partway, after anything from no moves to several deals.
+data Sitting { seed: Int, points: [Points; 3], repeats: Repeats, types_quit: Bool }
+
+// Returns the scores that were shown on leaving, and the lines between them and the replay advice.
+fn Sitting.leave(self) -> (Text, List<Text>) {
+  // Kofi's score is moved just enough for Esi's to be in range.
+  [you, ama, drawn] = @points
+  kofi = drawn.clamp(-9999 - you - ama, 9999 - you - ama)
+  scores = "{you},{ama},{kofi},{-you - ama - kofi}"
+  input = answers.repeat(@repeats) + if @types_quit { "quit\n" } else { "" }
+  output = run_command("--deals 1000 --seed {@seed} --scores {scores}", input: input).stdout
+  parting = output.cut_text("You put down the pestle. ").1 else panic("the match wasn't left")
+  lines = parting.lines().map(line => "{line}")
+  (lines[0], copy lines[1..lines.size - 1])
+}
+
+// Whether a new match takes these scores, if each is copied to its player's place.
+fn can_start_from(shown: Str) -> Bool {
+  by_seat = ["You ", "Ama ", "Kofi ", "Esi "].map(name => {
+    rest = shown.cut_text(name).1 else panic("a player has no score")
+    rest.cut(',').0.trim_suffix(".")
+  })
+
+  run_command("--scores {by_seat.join(",")}").exit_code == 0
+}
+
+test "the advice on leaving lets the next match start from the same scores" (sitting: Sitting)
+    with scenarios {
+  scenarios.run(main, autostart: false, () => {
+    (shown, advice) = sitting.leave()
+    if shown == "Scores: You 0, Ama 0, Kofi 0, Esi 0." {
+      expect advice.is_empty()
+    } else if can_start_from(shown) {
+      expect advice.size == 1
+      next = run_command(advice[0].trim_prefix("To carry these scores over, use ").trim_suffix("."))
+      expect next.exit_code == 0 and next.stdout.contains("\n{shown}\n\n===== Deal 1 ")
+    }
   })
 }

@@ -68,6 +68,12 @@ def advice(seed, deals, rivals, scores):
     return f"To play these cards again, use {options(seed, deals, rivals, scores)}.\n"
 
 
+def carry_advice(totals):
+    if not any(totals) or max(map(abs, totals)) > 9999:
+        return ""
+    return f"To carry these scores over, use --scores {','.join(map(str, totals))}.\n"
+
+
 def first_totals(scores):
     return [int(points) for points in (scores or "0,0,0,0").split(",")]
 
@@ -357,7 +363,7 @@ def referee_rematch(seed, cards, finished, farewell, rivals=None, scores=None):
     assert len(texts) == finished + 1
     cards_again, totals = referee_deals(seed, deals, rivals, scores, texts[:finished])
     assert cards_again == cards[:finished], f"seed {seed} dealt other cards"
-    parting = f"You put down the pestle. {standings(totals)}"
+    parting = f"You put down the pestle. {standings(totals)}{carry_advice(totals)}"
     assert output.endswith(parting + advice(seed, deals, rivals, scores)), texts[-1]
     seen["rematch deal after a win"] += sum(" and go out!" in text for text in texts[:-2])
 
