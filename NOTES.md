@@ -1,12 +1,5 @@
 # Notes
 
-## Open questions
-- **Should `--scores` take four numbers that don't add up to zero, such as `10,0,0,0`?** We refuse
-  them, as a value that can't be used. The ticket doesn't ask for that, but they'd hold points that
-  nobody paid, against rule 7, and no deals could have led to them. So a slip in your sums is caught,
-  but a head start has to be paid for, as in `9,-3,-3,-3`. To allow them, rule 7 would have to cover
-  only the points that are won during the match.
-
 ## Rules that must always hold
 1. The sky never comes down during a deal, and a play that matches it raises it and wins the lead.
 2. No play is taller than the sky.
@@ -22,6 +15,8 @@
 11. Every match score that's shown is the one that the player started with, plus their points from the
     finished deals.
 12. The scores that I start from never change the cards, a rival's move or a hint.
+13. The value that I'm told to use for carrying scores over is always accepted, and starts each player
+    on the score that they had when I stopped.
 
 ## Other rules that a player would notice
 - You lead the first deal, and play goes You, Ama, Kofi, Esi.

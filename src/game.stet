@@ -138,7 +138,9 @@ pub fn play_match(seed: Int, deals: DealCount, rivals: Choice?, carried: Tally?)
     shown_lineup: Lineup? = if rivals is none { none } else { lineup }
     Console.print("\n{words.deal_heading(index + 1, deals, deal, shown_lineup)}")
     play_deal(edit deal, lineup, scores, edit input) catch Quit(_) {
-      Console.print("You put down the pestle. {words.standings(scores)}\n{advice}")
+      Console.print("You put down the pestle. {words.standings(scores)}")
+      if words.carry_advice(scores) is some(line) { Console.print(line) }
+      Console.print(advice)
       return
     }
 

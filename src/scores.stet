@@ -79,3 +79,9 @@ pub Tally is FromText {
     Tally { spelling: text, scores: Scores { points: [you, ama, kofi, esi] } }
   }
 }
+
+// Returns the value of `--scores` that carries these scores over, or none if one is too large.
+pub fn Scores.tally(self) -> Tally? {
+  [you, ama, kofi, esi] = @points
+  Tally.read("{you},{ama},{kofi},{esi}")
+}

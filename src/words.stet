@@ -200,6 +200,13 @@ pub fn verdict(scores: Scores) -> Text {
   "{listed(leaders.map(seat => "{names[seat]}"), "and")} share the match."
 }
 
+// Four zeros need no advice, since that's how a new match starts.
+pub fn carry_advice(scores: Scores) -> Text? {
+  if scores == Scores() { return none }
+  tally = try scores.tally()
+  "To carry these scores over, use --scores {tally}."
+}
+
 pub fn replay_advice(deals: Int, seed: Int, rivals: Choice?, carried: Tally?) -> Text {
   rivals_option: Text = if rivals is some(choice) { " --rivals {choice}" } else { "" }
   scores_option: Text = if carried is some(tally) { " --scores {tally}" } else { "" }
