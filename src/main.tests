@@ -276,6 +276,8 @@ const left_match: [u8] = embed "../test/matches/left.txt"
 const left_unplayed_match: [u8] = embed "../test/matches/left_unplayed.txt"
 const left_respelled_match: [u8] = embed "../test/matches/left_respelled.txt"
 const left_at_limits_match: [u8] = embed "../test/matches/left_at_limits.txt"
+const left_too_high_match: [u8] = embed "../test/matches/left_too_high.txt"
+const left_too_low_match: [u8] = embed "../test/matches/left_too_low.txt"
 const left_level_match: [u8] = embed "../test/matches/left_level.txt"
 const finished_match: [u8] = embed "../test/matches/finished.txt"
 
@@ -299,6 +301,16 @@ test "scores that are at the limits can be carried over" with scenarios {
 
   scenarios.run(main, autostart: false, () => {
     expect_match("--deals 2 --seed 202 --scores 9960,-9986,17,9", input, left_at_limits_match)
+  })
+}
+
+test "one score past a limit makes the scores too large to carry over" with scenarios {
+  options = "--deals 2 --seed 202 --scores"
+  input = "1-7\n8\n7-9\n10\n4\nquit\n"
+
+  scenarios.run(main, autostart: false, () => {
+    expect_match("{options} 9961,-4987,-2987,-1987", input, left_too_high_match)
+    expect_match("{options} 4961,3013,2013,-9987", input, left_too_low_match)
   })
 }
 
