@@ -350,7 +350,7 @@ fn can_start_from(shown: Str) -> Bool {
   run_command("--scores {by_seat.join(",")}").exit_code == 0
 }
 
-test "the advice on leaving lets the next match start from the same scores" (sitting: Sitting)
+test "the advice on leaving carries the scores over, or warns that it can't" (sitting: Sitting)
     with scenarios {
   scenarios.run(main, autostart: false, () => {
     (shown, advice) = sitting.leave()
@@ -360,6 +360,8 @@ test "the advice on leaving lets the next match start from the same scores" (sit
       expect advice.size == 1
       next = run_command(advice[0].trim_prefix("To carry these scores over, use ").trim_suffix("."))
       expect next.exit_code == 0 and next.stdout.contains("\n{shown}\n\n===== Deal 1 ")
+    } else {
+      expect advice == ["These scores are too large to carry over."]
     }
   })
 }

@@ -69,8 +69,11 @@ def advice(seed, deals, rivals, scores):
 
 
 def carry_advice(totals):
-    if not any(totals) or max(map(abs, totals)) > 9999:
+    if not any(totals):
         return ""
+    if max(map(abs, totals)) > 9999:
+        seen["leaving with scores that are too large"] += 1
+        return "These scores are too large to carry over.\n"
     return f"To carry these scores over, use --scores {','.join(map(str, totals))}.\n"
 
 
@@ -404,6 +407,7 @@ for scores in ["9999,-9999,9999,-9999", "-9999,9999,0,0", "+3,-14,+15,-4", "0,0,
 
 assert seen["rematch deal after a win"] and seen["hint of a sure win in several plays"], seen
 assert seen["sharp rival's sure win in several plays"], seen
+assert seen["leaving with scores that are too large"], seen
 assert all(seen[f"matched deal with a {strength} Ama"] for strength in STRENGTHS), seen
 for sky in range(7, 15):
     assert seen[f"asked to lead under sky {sky}"] and seen[f"asked to follow under sky {sky}"], seen
