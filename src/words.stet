@@ -203,7 +203,7 @@ pub fn verdict(scores: Scores) -> Text {
 // Four zeros need no advice, since that's how a new match starts.
 pub fn carry_advice(scores: Scores) -> Text? {
   if scores == Scores() { return none }
-  tally = try scores.tally()
+  tally = scores.tally() else return "These scores are too large to carry over."
   "To carry these scores over, use --scores {tally}."
 }
 
