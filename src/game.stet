@@ -109,6 +109,14 @@ pub fn play_match(seed: Int, deals: DealCount, rivals: Choice?, carried: Tally?)
       }
   }
 
+  // A player who leaves is advised on carrying over those same scores.
+  claim after play_deal failed Quit(_) { words.carry_advice called }
+  claim before words.carry_advice(scores) {
+    is_latest(scores, carried) and Scores.settle.calls.size == Deal.shuffled.calls.size - 1
+  }
+
+  claim after words.carry_advice returned some(line) { Console.print(line) called }
+
   // A deal's table is given the scores from just before that deal, and just after it.
   claim before play_deal(_, _, scores, _) { is_latest(scores, carried) }
   claim before words.settlement(deal, earlier, scores) {

@@ -51,12 +51,12 @@ pub Tally is Shown {
 }
 
 // Whether these spell four whole numbers that are in range, and that add up to zero.
-spec fn is_usable(numbers: [Str]) -> Bool {
+spec fn is_usable(numbers: [List<u8>]) -> Bool {
   if numbers.size != 4 { return false }
-  a = numbers[0].to_int() else return false
-  b = numbers[1].to_int() else return false
-  c = numbers[2].to_int() else return false
-  d = numbers[3].to_int() else return false
+  a = parsed_int(numbers[0]) else return false
+  b = parsed_int(numbers[1]) else return false
+  c = parsed_int(numbers[2]) else return false
+  d = parsed_int(numbers[3]) else return false
   [a, b, c, d].all(points => -9999 <= points <= 9999) and a + b + c + d == 0
 }
 
@@ -64,15 +64,20 @@ pub Tally is FromText {
   misfit = "must be four whole numbers from -9999 to 9999 that add up to zero, joined by commas"
 
   fn read(text: Str) -> Tally? {
-    spec numbers = text.split(',').list()
+    spec numbers = text.split(',').remaining()
     claim (result is not none) == is_usable(numbers)
     claim if result is some(tally) {
       tally.spelling == text
-        and every seat: Seat { numbers[seat].to_int() == tally.scores.points[seat] }
+        and every seat: Seat { parsed_int(numbers[seat]) == tally.scores.points[seat] }
     }
 
     var points = List<CarriedPoints>()
-    for number in text.split(',') { points.push(try CarriedPoints.of(try number.to_int())) }
+    for number in text.split(',') {
+      invariant points.size <= numbers.size and _rest.remaining() == numbers[points.size..]
+      invariant every at, read in points { parsed_int(numbers[at]) == read }
+
+      points.push(try CarriedPoints.of(try number.to_int()))
+    }
 
     [you, ama, kofi, esi] = points else return none
     if you + ama + kofi + esi != 0 { return none }
@@ -82,6 +87,13 @@ pub Tally is FromText {
 
 // Returns the value of `--scores` that carries these scores over, or none if one is too large.
 pub fn Scores.tally(self) -> Tally? {
+  claim (result is not none) == every points in @points { -9999 <= points <= 9999 }
+  claim if result is some(tally) { tally.scores == self and Tally.read(tally.text()) == tally }
+
   [you, ama, kofi, esi] = @points
-  Tally.read("{you},{ama},{kofi},{esi}")
+  spelling = "{you},{ama},{kofi},{esi}"
+
+  // No number has a comma in it, so the reader finds the same four.
+  prove spelling.split(',').remaining() == ["{you}", "{ama}", "{kofi}", "{esi}"]
+  Tally.read(spelling)
 }

@@ -202,6 +202,18 @@ pub fn verdict(scores: Scores) -> Text {
 
 // Four zeros need no advice, since that's how a new match starts.
 pub fn carry_advice(scores: Scores) -> Text? {
+  // The value that's advised is accepted, and starts each player on their own score.
+  claim if scores.points == [0, 0, 0, 0] {
+    result is none
+  } else if every points in scores.points { -9999 <= points <= 9999 } {
+    scores.tally() is some(tally)
+      and result == "To carry these scores over, use --scores {tally.text()}."
+      and Tally.read(tally.text()) is some(next)
+      and next.scores == scores
+  } else {
+    result == "These scores are too large to carry over."
+  }
+
   if scores == Scores() { return none }
   tally = scores.tally() else return "These scores are too large to carry over."
   "To carry these scores over, use --scores {tally}."
