@@ -192,10 +192,6 @@ proof fn nobody_can_answer(deal: Deal, play: Play, later: Deal) {
   require later.hands[later.turn] == deal.hands[later.turn]
   claim can_only_pass(later)
 
-  prove every rank: Rank {
-    later.hands[later.turn].count(rank) <= unseen(deal.view()).count(rank)
-  }
-
   prove every answer: Play { not later.view().allows(:play(answer)) } by {
     if later.view().allows(:play(answer)) {
       // An answer would be among the unseen cards, and no larger than the hand that holds it.
