@@ -1,6 +1,6 @@
 // The seed, and the options that are printed for playing the same cards again.
 import server/scenarios { CommandResult }
-import ../main { finish_match, run_game }
+import ../main { expect_transcript, finish_match, run_game }
 
 with scenarios
 
@@ -18,6 +18,10 @@ fn expect_replay(options: Str) {
 test "matches with no seed differ" {
   first = finish_match("--deals 2")
   expect finish_match("--deals 2") != first
+}
+
+test "a seed may be negative" {
+  expect_transcript("negative_seed.txt", "--deals 1 --seed -3", "1\n4\n")
 }
 
 test "however a match was started, the options that it prints replay it" {

@@ -50,10 +50,25 @@ test "a line that isn't a legal move is answered, and costs nothing" {
   expect output.replace(reply, "") == output_for("2 2\n")
 }
 
+test "a leader is asked again after each refused or mistyped line" {
+  input = "8\n3 3\npass\n1 2\n\n14\n5-5\nfive\nq\n"
+  expect_transcript("mistyped.txt", "--deals 1 --seed 3", input)
+}
+
 test "a follower is told why a play doesn't answer" {
   output = output_for("1\n2 2\n7\n")
   expect output.contains("This round needs a lone card.\n")
   expect output.contains("That's no taller than 7.\n")
+}
+
+test "a follower is asked again after each refused play" {
+  input = "1\n8\n5 5\n7 7\n8,8\n3 3\n5 5\n9-11\n7-5\n"
+  expect_transcript("refused_answers.txt", "--deals 1 --seed 27", input)
+}
+
+test "commands and cards can be spelled in other ways" {
+  input = " Help \nCOUNT\n7-4, 1,3 2\ncount\nscores\nQ\n"
+  expect_transcript("other_spellings.txt", "--deals 1 --seed 3", input)
 }
 
 test "the count leaves out the player's hand and the pile" {
@@ -66,6 +81,10 @@ test "the count leaves out the player's hand and the pile" {
 test "the hint shows a sure win once there is one, and following it wins" {
   input = "hint\n2\nhint\n7\nhint\n10 10\nhint\n7-9\nhint\n11\nhint\n1-5\n"
   expect_transcript("hint.txt", "--deals 1 --seed 209", input)
+}
+
+test "the hint may be to pass, and a deal may be lost before the player is asked anything" {
+  expect_transcript("hint_to_pass.txt", "--deals 2 --seed 248", "3\n8\nhint\np\n")
 }
 
 test "the end of the input is the same as quitting" {
