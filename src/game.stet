@@ -7,11 +7,11 @@ import ./counting
 import ./deal { Deal, Outcome, every_move_nears_the_end }
 import ./groups
 import ./rival
-import ./rules { Move, Seat, View, seat_count, there_is_a_move }
+import ./rules { Move, Seat, View, player, seat_count, there_is_a_move }
 import ./scores { Scores, Tally }
 import ./strengths { Choice, Lineup, rematched, usual_lineup }
 import ./sure_win
-import ./words { player }
+import ./words
 
 pub type DealCount = Int where it >= 1, "must be at least 1"
 

@@ -3,9 +3,9 @@ import io
 import ./deal { Deal }
 import ./game
 import ./rival
+import ./rules { player }
 import ./scores
 import ./strengths
-import ./words { player }
 
 // Every move goes through one of these two, whose claims say how it's chosen.
 claim never uses Deal.make except [rival.take_turn, game.player_turn]

@@ -6,6 +6,8 @@ pub const first_sky = 7
 
 pub type Seat = Int where 0 <= it < seat_count
 
+pub const player: Seat = 0  // The person at the terminal. The rivals have the other seats.
+
 // Striking with the top rank lifts the sky one step further, out of every card's reach.
 pub type Sky = Int where first_sky <= it <= top_rank + 1
 

@@ -1,6 +1,5 @@
 // How well the rivals play, and how that changes during a match.
-import ./rules { Seat }
-import ./words { player }
+import ./rules { Seat, player }
 
 pub table Strength | up: Strength | down: Strength {
   gentle           | :steady      | :gentle

@@ -1,11 +1,9 @@
 // The lines that the player reads.
 import ./cards { Cards, Play, Rank, top_rank }
 import ./deal { Deal, Outcome }
-import ./rules { Move, Refusal, Seat, View, seat_count }
+import ./rules { Move, Refusal, Seat, View, player, seat_count }
 import ./scores { Scores, Tally }
 import ./strengths { Choice, Lineup }
-
-pub const player: Seat = 0
 
 const names: [Str; seat_count] = ["You", "Ama", "Kofi", "Esi"]
 
