@@ -8,8 +8,8 @@ import ./deal { Deal, Outcome, every_move_nears_the_end }
 import ./groups
 import ./rival
 import ./rules { Move, Seat, View, player, seat_count, there_is_a_move }
-import ./scores { Scores, Tally }
-import ./strengths { Choice, Lineup, rematched, usual_lineup }
+import ./scores { Scores, ScoresOption }
+import ./strengths { RivalsOption, Lineup, rematched, usual_lineup }
 import ./sure_win
 import ./words
 
@@ -33,28 +33,28 @@ fn shuffled_once(take rng: random.Rng, leader: Seat) -> random.Rng {
 }
 
 // Whether these are the scores that the last finished deal left, or else the starting scores.
-spec fn is_latest(scores: Scores, carried: Tally?) -> Bool {
+spec fn is_latest(scores: Scores, carried: ScoresOption?) -> Bool {
   if Scores.settle called {
     last Scores.settle(settled, _) returned _ and scores == settled
-  } else if carried is some(tally) {
-    scores == tally.scores
+  } else if carried is some(option) {
+    scores == option.scores
   } else {
     scores.points == [0, 0, 0, 0]
   }
 }
 
 // Whether these are the strengths that the match started with, or that were last matched.
-spec fn is_due(lineup: Lineup, rivals: Choice?) -> Bool {
+spec fn is_due(lineup: Lineup, rivals: RivalsOption?) -> Bool {
   if rematched called {
     last rematched returned latest and lineup == latest
-  } else if rivals is some(choice) {
-    lineup == choice.first_lineup
+  } else if rivals is some(option) {
+    lineup == option.first_lineup
   } else {
     every strength in lineup { strength is :steady }
   }
 }
 
-pub fn play_match(seed: Int, deals: DealCount, rivals: Choice?, carried: Tally?) {
+pub fn play_match(seed: Int, deals: DealCount, rivals: RivalsOption?, carried: ScoresOption?) {
   // The three functions do arithmetic on scores, which takes over 10^17 deals to overflow.
   claim never panics except ["deep recursion", Scores.settle, words.settlement, words.standings]
 
@@ -155,7 +155,7 @@ pub fn play_match(seed: Int, deals: DealCount, rivals: Choice?, carried: Tally?)
     before = scores
     scores.settle(deal)
     Console.print("\n{words.settlement(deal, before, scores)}")
-    if rivals is some(choice) and choice.is_matched {
+    if rivals is some(option) and option.is_matched {
       lineup = rematched(lineup, winner: deal.turn)
     }
   }

@@ -23,9 +23,9 @@ data Options {
   deals: game.DealCount = 4,  // how many deals the match has
   seed: Int?,                 // shuffle the same way as an earlier match
   // gentle, steady or sharp for all; three with commas, for Ama, Kofi and Esi; or matched
-  rivals: strengths.Choice?,
+  rivals: strengths.RivalsOption?,
   // start from these four scores, for you, Ama, Kofi and Esi, as in 12,-3,-4,-5
-  scores: scores.Tally?,
+  scores: scores.ScoresOption?,
 }
 
 Options is cli.Cli {

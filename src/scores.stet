@@ -44,9 +44,9 @@ pub fn Scores.leaders(self) -> List<Seat> {
 type CarriedPoints = Int where -9999 <= it <= 9999  // A score may pass these during play.
 
 // A value of `--scores`. It keeps its spelling, for the advice on a replay.
-pub type Tally { spelling: Text, pub readonly scores: Scores }
+pub type ScoresOption { spelling: Text, pub readonly scores: Scores }
 
-pub Tally is Shown {
+pub ScoresOption is Shown {
   fn text(self) -> Text { @spelling }
 }
 
@@ -60,15 +60,15 @@ spec fn is_usable(numbers: [List<u8>]) -> Bool {
   [a, b, c, d].all(points => -9999 <= points <= 9999) and a + b + c + d == 0
 }
 
-pub Tally is FromText {
+pub ScoresOption is FromText {
   misfit = "must be four whole numbers from -9999 to 9999 that add up to zero, joined by commas"
 
-  fn read(text: Str) -> Tally? {
+  fn read(text: Str) -> ScoresOption? {
     spec numbers = text.split(',').remaining()
     claim (result is not none) == is_usable(numbers)
-    claim if result is some(tally) {
-      tally.spelling == text
-        and every seat: Seat { parsed_int(numbers[seat]) == tally.scores.points[seat] }
+    claim if result is some(option) {
+      option.spelling == text
+        and every seat: Seat { parsed_int(numbers[seat]) == option.scores.points[seat] }
     }
 
     var points = List<CarriedPoints>()
@@ -81,19 +81,21 @@ pub Tally is FromText {
 
     [you, ama, kofi, esi] = points else return none
     if you + ama + kofi + esi != 0 { return none }
-    Tally { spelling: text, scores: Scores { points: [you, ama, kofi, esi] } }
+    ScoresOption { spelling: text, scores: Scores { points: [you, ama, kofi, esi] } }
   }
 }
 
 // Returns the value of `--scores` that carries these scores over, or none if one is too large.
-pub fn Scores.tally(self) -> Tally? {
+pub fn Scores.as_option(self) -> ScoresOption? {
   claim (result is not none) == every points in @points { -9999 <= points <= 9999 }
-  claim if result is some(tally) { tally.scores == self and Tally.read(tally.text()) == tally }
+  claim if result is some(option) {
+    option.scores == self and ScoresOption.read(option.text()) == option
+  }
 
   [you, ama, kofi, esi] = @points
   spelling = "{you},{ama},{kofi},{esi}"
 
   // No number has a comma in it, so the reader finds the same four.
   prove spelling.split(',').remaining() == ["{you}", "{ama}", "{kofi}", "{esi}"]
-  Tally.read(spelling)
+  ScoresOption.read(spelling)
 }

@@ -12,7 +12,7 @@ test "the player who goes out collects a point for each card left, deal after de
 
 test "a tie has several leaders" { expect Scores { points: [-1, 3, -5, 3] }.leaders() == [1, 3] }
 
-test "a tally is read in the order of the seats, and keeps its spelling" {
+test "a value of --scores is read in the order of the seats, and keeps its spelling" {
   (text, points) = each(
     ("12,-3,-4,-5", [12, -3, -4, -5]),
     ("+3,-14,+15,-4", [3, -14, 15, -4]),
@@ -20,12 +20,12 @@ test "a tally is read in the order of the seats, and keeps its spelling" {
     ("+0,-0,007,-00007", [0, 0, 7, -7]),
   )
 
-  tally = Tally.read(text) else panic("the tally was refused")
-  expect tally.scores.points == points and "{tally}" == text
+  option = ScoresOption.read(text) else panic("the value was refused")
+  expect option.scores.points == points and "{option}" == text
 }
 
 // None of these is refused just for its sum.
-test "a tally is four whole numbers in range, with only commas between them" {
+test "a value of --scores is four whole numbers in range, with only commas between them" {
   text = each(
     "",
     "0",
@@ -49,9 +49,10 @@ test "a tally is four whole numbers in range, with only commas between them" {
     "18446744073709551616,0,0,0",
   )
 
-  expect Tally.read(text) is none
+  expect ScoresOption.read(text) is none
 }
 
-test "a tally with points that nobody paid or won is refused" {
-  expect Tally.read(each("10,0,0,0", "12,-3,-4,-6", "1,1,1,1", "9999,9999,9999,9999")) is none
+test "a value of --scores with points that nobody paid or won is refused" {
+  expect ScoresOption.read(each("10,0,0,0", "12,-3,-4,-6", "1,1,1,1", "9999,9999,9999,9999"))
+    is none
 }

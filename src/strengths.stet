@@ -13,30 +13,34 @@ pub type Lineup = [Strength; 3]
 pub const usual_lineup: Lineup = [:steady, :steady, :steady]
 
 // A value of `--rivals`. It keeps its spelling, for the advice on a replay.
-pub type Choice {
+pub type RivalsOption {
   spelling: Text,
   pub readonly first_lineup: Lineup,
   pub readonly is_matched: Bool = false,
 }
 
-pub Choice is Shown {
+pub RivalsOption is Shown {
   fn text(self) -> Text { @spelling }
 }
 
-pub Choice is FromText {
+pub RivalsOption is FromText {
   misfit = "must be gentle, steady or sharp, three of those joined by commas, or matched"
 
-  fn read(text: Str) -> Choice? {
+  fn read(text: Str) -> RivalsOption? {
     if text == "matched" {
-      return Choice { spelling: text, first_lineup: [:gentle, :gentle, :gentle], is_matched: true }
+      return RivalsOption {
+        spelling: text,
+        first_lineup: [:gentle, :gentle, :gentle],
+        is_matched: true,
+      }
     }
 
     var named = List<Strength>()
     for name in text.split(',') { named.push(try Strength.from_name(name)) }
 
     match named {
-      [all] => Choice { spelling: text, first_lineup: [all, all, all] }
-      [ama, kofi, esi] => Choice { spelling: text, first_lineup: [ama, kofi, esi] }
+      [all] => RivalsOption { spelling: text, first_lineup: [all, all, all] }
+      [ama, kofi, esi] => RivalsOption { spelling: text, first_lineup: [ama, kofi, esi] }
       else => none
     }
   }

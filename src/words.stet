@@ -2,8 +2,8 @@
 import ./cards { Cards, Play, Rank, top_rank }
 import ./deal { Deal, Outcome }
 import ./rules { Move, Refusal, Seat, View, player, seat_count }
-import ./scores { Scores, Tally }
-import ./strengths { Choice, Lineup }
+import ./scores { Scores, ScoresOption }
+import ./strengths { RivalsOption, Lineup }
 
 const names: [Str; seat_count] = ["You", "Ama", "Kofi", "Esi"]
 
@@ -204,21 +204,21 @@ pub fn carry_advice(scores: Scores) -> Text? {
   claim if scores.points == [0, 0, 0, 0] {
     result is none
   } else if every points in scores.points { -9999 <= points <= 9999 } {
-    scores.tally() is some(tally)
-      and result == "To carry these scores over, use --scores {tally.text()}."
-      and Tally.read(tally.text()) is some(next)
+    scores.as_option() is some(option)
+      and result == "To carry these scores over, use --scores {option.text()}."
+      and ScoresOption.read(option.text()) is some(next)
       and next.scores == scores
   } else {
     result == "These scores are too large to carry over."
   }
 
   if scores == Scores() { return none }
-  tally = scores.tally() else return "These scores are too large to carry over."
-  "To carry these scores over, use --scores {tally}."
+  option = scores.as_option() else return "These scores are too large to carry over."
+  "To carry these scores over, use --scores {option}."
 }
 
-pub fn replay_advice(deals: Int, seed: Int, rivals: Choice?, carried: Tally?) -> Text {
-  rivals_option: Text = if rivals is some(choice) { " --rivals {choice}" } else { "" }
-  scores_option: Text = if carried is some(tally) { " --scores {tally}" } else { "" }
+pub fn replay_advice(deals: Int, seed: Int, rivals: RivalsOption?, carried: ScoresOption?) -> Text {
+  rivals_option: Text = if rivals is some(option) { " --rivals {option}" } else { "" }
+  scores_option: Text = if carried is some(option) { " --scores {option}" } else { "" }
   "To play these cards again, use --deals {deals} --seed {seed}{rivals_option}{scores_option}."
 }
