@@ -43,6 +43,12 @@ pub fn Scores.leaders(self) -> List<Seat> {
 
 type CarriedPoints = Int where -9999 <= it <= 9999  // A score may pass these during play.
 
+// The range as the claims have it. It's apart from CarriedPoints, so that a slip in either is
+// caught.
+pub spec fn can_be_carried(scores: [Int]) -> Bool {
+  every points in scores { -9999 <= points <= 9999 }
+}
+
 // A value of `--scores`. It keeps its spelling, for the advice on a replay.
 pub type ScoresOption { spelling: Text, pub readonly scores: Scores }
 
@@ -57,13 +63,16 @@ spec fn is_usable(numbers: [List<u8>]) -> Bool {
   b = parsed_int(numbers[1]) else return false
   c = parsed_int(numbers[2]) else return false
   d = parsed_int(numbers[3]) else return false
-  [a, b, c, d].all(points => -9999 <= points <= 9999) and a + b + c + d == 0
+  can_be_carried([a, b, c, d]) and a + b + c + d == 0
 }
 
 pub ScoresOption is FromText {
   misfit = "must be four whole numbers from -9999 to 9999 that add up to zero, joined by commas"
 
   fn read(text: Str) -> ScoresOption? {
+    // These claims use the prover's own terms for splitting and parsing: `remaining()` lists the
+    // pieces, as bytes, and `parsed_int` gives the number that one spells. If they called `list()`,
+    // which isn't known to return, the proof of `Scores.as_option` couldn't use them.
     spec numbers = text.split(',').remaining()
     claim (result is not none) == is_usable(numbers)
     claim if result is some(option) {
@@ -86,8 +95,10 @@ pub ScoresOption is FromText {
 }
 
 // Returns the value of `--scores` that carries these scores over, or none if one is too large.
+// It writes the numbers and reads them back as the next match will, so that a value which that
+// match would refuse is never advised.
 pub fn Scores.as_option(self) -> ScoresOption? {
-  claim (result is not none) == every points in @points { -9999 <= points <= 9999 }
+  claim (result is not none) == can_be_carried(@points)
   claim if result is some(option) {
     option.scores == self and ScoresOption.read(option.text()) == option
   }

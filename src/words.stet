@@ -2,7 +2,7 @@
 import ./cards { Cards, Play, Rank, top_rank }
 import ./deal { Deal, Outcome }
 import ./rules { Move, Refusal, Seat, View, player, seat_count }
-import ./scores { Scores, ScoresOption }
+import ./scores { Scores, ScoresOption, can_be_carried }
 import ./strengths { RivalsOption, Lineup }
 
 const names: [Str; seat_count] = ["You", "Ama", "Kofi", "Esi"]
@@ -203,7 +203,7 @@ pub fn carry_advice(scores: Scores) -> Text? {
   // The value that's advised is accepted, and starts each player on their own score.
   claim if scores.points == [0, 0, 0, 0] {
     result is none
-  } else if every points in scores.points { -9999 <= points <= 9999 } {
+  } else if can_be_carried(scores.points) {
     scores.as_option() is some(option)
       and result == "To carry these scores over, use --scores {option.text()}."
       and ScoresOption.read(option.text()) is some(next)
