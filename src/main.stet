@@ -6,9 +6,10 @@ import ./rival
 import ./rules { player }
 import ./scores
 import ./strengths
+import ./turns
 
 // Every move goes through one of these two, whose claims say how it's chosen.
-claim never uses Deal.make except [rival.take_turn, game.player_turn]
+claim never uses Deal.make except [rival.take_turn, turns.player_turn]
 claim before rival.take_turn(deal, _) { deal.turn != player }
 
 // Pestle and Sky: shed your cards before three rivals do, without overshooting the sky.
