@@ -5,6 +5,7 @@ import ./game
 import ./rival
 import ./rules { player }
 import ./scores
+import ./setup { DealCount, Setup }
 import ./strengths
 import ./turns
 
@@ -21,8 +22,8 @@ claim before rival.take_turn(deal, _) { deal.turn != player }
 //
 // Scores that are carried over are each from -9999 to 9999, and must add up to zero.
 data Options {
-  deals: game.DealCount = 4,  // how many deals the match has
-  seed: Int?,                 // shuffle the same way as an earlier match
+  deals: DealCount = 4,  // how many deals the match has
+  seed: Int?,            // shuffle the same way as an earlier match
   // gentle, steady or sharp for all; three with commas, for Ama, Kofi and Esi; or matched
   rivals: strengths.RivalsOption?,
   // start from these four scores, for you, Ama, Kofi and Esi, as in 12,-3,-4,-5
@@ -36,7 +37,7 @@ Options is cli.Cli {
 fn main() -> u8 {
   options = cli.read<Options>("pestle") catch e { return cli.report(e) }
   seed = options.seed else Random.below(1_000_000_000)
-  game.play_match(seed, options.deals, options.rivals, options.scores) catch e {
+  game.play_match(Setup(seed, options.deals, options.rivals, options.scores)) catch e {
     return io.report(1, "pestle: {e}")
   }
 

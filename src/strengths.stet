@@ -10,8 +10,6 @@ pub table Strength | up: Strength | down: Strength {
 // The strengths of Ama, Kofi and Esi, who have seats 1 to 3.
 pub type Lineup = [Strength; 3]
 
-pub const usual_lineup: Lineup = [:steady, :steady, :steady]
-
 // A value of `--rivals`. It keeps its spelling, for the advice on a replay.
 pub type RivalsOption {
   spelling: Text,

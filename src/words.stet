@@ -3,7 +3,8 @@ import ./cards { Cards, Play, Rank, top_rank }
 import ./deal { Deal, Outcome }
 import ./rules { Move, Refusal, Seat, View, player, seat_count }
 import ./scores { Scores, ScoresOption, can_be_carried }
-import ./strengths { RivalsOption, Lineup }
+import ./setup { Setup }
+import ./strengths { Lineup }
 
 const names: [Str; seat_count] = ["You", "Ama", "Kofi", "Esi"]
 
@@ -68,9 +69,9 @@ fn shape_text(play: Play) -> Text {
   }
 }
 
-pub fn deal_heading(number: Int, deals: Int, deal: Deal, shown_lineup: Lineup?) -> Text {
-  var heading = "===== Deal {number} of {deals} =====\n"
-  if shown_lineup is some(lineup) {
+pub fn deal_heading(setup: Setup, number: Int, deal: Deal, lineup: Lineup) -> Text {
+  var heading = "===== Deal {number} of {setup.deals} =====\n"
+  if setup.shows_lineup {
     rivals = List.filled_by(lineup.size, at => "{names[at + 1]} is {lineup[at].name}")
     heading.add("{listed(rivals, "and")}.\n")
   }
@@ -217,8 +218,6 @@ pub fn carry_advice(scores: Scores) -> Text? {
   "To carry these scores over, use --scores {option}."
 }
 
-pub fn replay_advice(deals: Int, seed: Int, rivals: RivalsOption?, carried: ScoresOption?) -> Text {
-  rivals_option: Text = if rivals is some(option) { " --rivals {option}" } else { "" }
-  scores_option: Text = if carried is some(option) { " --scores {option}" } else { "" }
-  "To play these cards again, use --deals {deals} --seed {seed}{rivals_option}{scores_option}."
+pub fn replay_advice(setup: Setup) -> Text {
+  "To play these cards again, use {setup.replay_options}."
 }
