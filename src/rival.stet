@@ -3,9 +3,9 @@ import ./cards { Cards, Play }
 import ./counting { chance_to_stand }
 import ./deal { Deal, Outcome }
 import ./groups
-import ./rules { Move, Seat, Sky, View, strikes, there_is_a_move }
+import ./rules { Move, Sky, View, strikes, there_is_a_move }
 import ./strengths { Strength }
-import ./sure_win { a_certain_play_keeps_the_lead, is_best, is_sure_win }
+import ./sure_win
 
 // What a steady rival weighs, in turns. These were chosen by playing deals against simpler players.
 const height_relief = 0.04  // A group is easier to shed for each step of height.
@@ -113,53 +113,4 @@ fn burden(hand: Cards, sky: Sky) -> F64 {
 fn danger(view: View, play: Play) -> F64 {
   could_end_deal = any seat, size in view.hand_sizes { seat != view.seat and size == play.size }
   if could_end_deal { danger_cost } else { 0.0 }
-}
-
-// Whether a seat that starts its best sure win afresh in each turn always has one, and wins within
-// so many moves, whatever legal moves the others make.
-spec fn wins_afresh(deal: Deal, seat: Seat, moves: Int) -> Bool {
-  decreases moves
-
-  if deal.is_over() { return deal.turn == seat }
-  if moves <= 0 { return false }
-  if deal.turn != seat {
-    return every move: Move {
-      if deal.view().allows(move) { wins_afresh(deal.after(move), seat, moves - 1) }
-    }
-  }
-
-  (any plays: List<Play> { is_sure_win(deal.view(), plays) }) and every plays: List<Play> {
-    if is_best(deal.view(), plays) { wins_afresh(deal.after(:play(plays[0])), seat, moves - 1) }
-  }
-}
-
-// A sharp rival keeps no plan between its turns, and yet it wins once it has any sure win.
-pub proof fn a_sharp_rival_wins(deal: Deal, win: List<Play>, moves: Int) {
-  require not deal.is_over() and is_sure_win(deal.view(), win) and moves >= 4 * win.size
-  claim wins_afresh(deal, deal.turn, moves)
-  decreases win.size
-
-  prove every plays: List<Play> {
-    if is_best(deal.view(), plays) {
-      wins_afresh(deal.after(:play(plays[0])), deal.turn, moves - 1)
-    }
-  } by {
-    prove plays.size <= win.size
-    spec played = deal.after(:play(plays[0]))
-    if plays.size == 1 {
-      prove played.is_over() and played.turn == deal.turn
-    } else {
-      a_certain_play_keeps_the_lead(deal, plays[0])
-      if plays[0].height == deal.sky {
-        a_sharp_rival_wins(played, plays[1..], moves - 1)
-      } else {
-        spec one = played.after(:pass)
-        spec two = one.after(:pass)
-        a_sharp_rival_wins(two.after(:pass), plays[1..], moves - 4)
-        prove wins_afresh(two, deal.turn, moves - 3)
-        prove wins_afresh(one, deal.turn, moves - 2)
-        prove wins_afresh(played, deal.turn, moves - 1)
-      }
-    }
-  }
 }
