@@ -1,4 +1,5 @@
-// The computer's player. It's given only a View, so it can't look at another hand.
+// The computer's player. `take_turn` is given the whole deal, to make its move in. But `choose`
+// picks that move, and is given only a View, so it can't look at another hand.
 import ./cards { Cards, Play }
 import ./counting { chance_to_stand }
 import ./deal { Deal, Outcome }
@@ -17,11 +18,10 @@ const way_out_worth = 10.0  // Winning the round would let it go out.
 // Makes the rival's move for the player whose turn it is.
 pub fn take_turn(edit deal: Deal, strength: Strength) -> (Move, Outcome) {
   proved require not deal.is_over()
-  claim succeeds
   claim terminates
   claim never panics except ["deep recursion"]
 
-  // The move depends only on what this seat can see, and nothing else is done to the deal.
+  // The move is never refused, depends only on what this seat can see, and is all that's done.
   claim succeeds
     and result.0 == choose((old deal).view(), strength)
     and deal == (old deal).after(result.0)
