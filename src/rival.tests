@@ -16,27 +16,27 @@ test "a rival doesn't overshoot to go out" {
   expect choose(view_of([6, 7, 8], sky: 7), strength) is :play(one) and one.size == 1
 }
 
-test "a rival keeps a run whole rather than follow a lone card" {
+test "a steady rival keeps a run whole rather than follow a lone card" {
   expect choose(view_of([1, 1, 3, 4, 5, 9], sky: 7, top: [3]), :steady) == :pass
 }
 
-test "a rival strikes to bring its last card into reach" {
+test "a steady rival strikes to bring its last card into reach" {
   expect choose(view_of([7, 8], sky: 7, top: [2]), :steady) == :play(play([7]))
 }
 
-test "a rival's lead depends on the count" {
+test "a steady rival's lead depends on the count" {
   expect choose(view_of([2, 2, 12], sky: 14, gone: [13, 13, 13, 13]), :steady) == :play(play([12]))
   expect choose(view_of([2, 2, 12], sky: 14, gone: [13]), :steady) == :play(play([2, 2]))
 }
 
-test "a rival doesn't feed a lone card to a player with one left" {
+test "a steady rival doesn't feed a lone card to a player with one left" {
   view = view_of([2, 4, 4, 6, 6], sky: 9)
   expect choose(view, :steady) == :play(play([2]))
   expect choose(View { ..view, hand_sizes: [5, 1, 23, 23] }, :steady) is :play(lead)
     and lead.size == 2
 }
 
-test "a rival tries to block the next player's last card" {
+test "a steady rival tries to block the next player's last card" {
   view = view_of([2, 2, 8, 10, 11], sky: 14, top: [2])
   expect choose(view, :steady) is :play(_)
 
@@ -47,12 +47,13 @@ test "a rival tries to block the next player's last card" {
 }
 
 test "another player's short hand never scares a rival into passing" {
+  strength = each(Strength.all)
   var rng = random.new(1)
   for number in 0..100 {
     var deal = Deal.shuffled(edit rng, leader: number % 4)
     while not deal.is_over() {
       view = deal.view()
-      (move, _) = take_turn(edit deal, :steady)
+      (move, _) = take_turn(edit deal, strength)
       top = view.top else continue
       if move is :pass { continue }
 
@@ -62,7 +63,7 @@ test "another player's short hand never scares a rival into passing" {
         for fewer in 1..size {
           var threatened = copy view
           threatened.hand_sizes[seat] = fewer
-          expect choose(threatened, :steady) is :play(_)
+          expect choose(threatened, strength) is :play(_)
         }
       }
     }
@@ -75,7 +76,7 @@ fn greedy_move(view: View) -> Move {
   :play(most)
 }
 
-test "a rival wins well over its quarter of the deals against greedy players" {
+test "a steady rival wins well over its quarter of the deals against greedy players" {
   var rng = random.new(2), wins = 0
   for number in 0..400 {
     var deal = Deal.shuffled(edit rng, leader: number % 4)

@@ -63,7 +63,7 @@ test "a search of every order of a long hand ends" {
   expect best(against([3, 3, 3], hand, sky: 14)) is none
 }
 
-// The ticket's definition, word for word: it lists every sure win.
+// Lists every sure win, by the definition under "Rivals" in README.md.
 fn all_sure_wins(view: View) -> List<List<Play>> {
   var wins = List<List<Play>>()
   for first in view.legal_plays() {
