@@ -10,6 +10,7 @@ import re
 import signal
 import subprocess
 from collections import Counter
+from dataclasses import dataclass, replace
 
 NAMES = ["You", "Ama", "Kofi", "Esi"]
 STRENGTHS = ["gentle", "steady", "sharp"]
@@ -25,6 +26,28 @@ HINT = re.compile(
     r"  Your groups:(?: \[[\d -]+\])+\n  A (?:sure win: (.*)|rival would (?:play )?(.*))\.\n"
 )
 seen = Counter()  # Counts the rare cases, to show that the matches reached them.
+
+
+@dataclass(frozen=True)
+class Options:
+    """A match's command line. An empty `rivals` or `scores` is left out of it."""
+
+    seed: int
+    deals: int
+    rivals: str = ""
+    scores: str = ""
+
+    def __str__(self):
+        rivals = f" --rivals {self.rivals}" if self.rivals else ""
+        scores = f" --scores {self.scores}" if self.scores else ""
+        return f"--deals {self.deals} --seed {self.seed}{rivals}{scores}"
+
+    def first_totals(self):
+        return [int(points) for points in (self.scores or "0,0,0,0").split(",")]
+
+    def first_strengths(self):
+        named = (self.rivals or "steady").replace("matched", "gentle").split(",")
+        return dict(zip(NAMES[1:], named * 3))
 
 
 def read_cards(text):
@@ -59,13 +82,8 @@ def verdict(totals):
     return f"{does(last, 'win')} the match!"
 
 
-def options(seed, deals, rivals, scores):
-    chosen = (f" --rivals {rivals}" if rivals else "") + (f" --scores {scores}" if scores else "")
-    return f"--deals {deals} --seed {seed}{chosen}"
-
-
-def advice(seed, deals, rivals, scores):
-    return f"To play these cards again, use {options(seed, deals, rivals, scores)}.\n"
+def replay_advice(options):
+    return f"To play these cards again, use {options}.\n"
 
 
 def carry_advice(totals):
@@ -75,15 +93,6 @@ def carry_advice(totals):
         seen["leaving with scores that are too large"] += 1
         return "These scores are too large to carry over.\n"
     return f"To carry these scores over, use --scores {','.join(map(str, totals))}.\n"
-
-
-def first_totals(scores):
-    return [int(points) for points in (scores or "0,0,0,0").split(",")]
-
-
-def first_strengths(rivals):
-    named = (rivals or "steady").replace("matched", "gentle").split(",")
-    return dict(zip(NAMES[1:], named * 3))
 
 
 def rematched(strengths, winner):
@@ -181,12 +190,12 @@ def refusal(typed, hand, top, sky):
     return f"This round needs a {['lone card', 'pair', 'set of 3', 'set of 4'][len(top) - 1]}."
 
 
-def play_match(seed, deals, rivals, scores, rng, leave_in_deal=None, farewell=""):
+def play_match(options, rng, leave_in_deal=None, farewell=""):
     """Answers each prompt at random, often illegally, and returns all that was printed or typed.
 
     At the first prompt of the deal `leave_in_deal`, it types the farewell and ends the input.
     """
-    command = [os.environ["PROGRAM"], *options(seed, deals, rivals, scores).split()]
+    command = [os.environ["PROGRAM"], *str(options).split()]
     program = subprocess.Popen(command, stdin=subprocess.PIPE, stdout=subprocess.PIPE, text=True)
     lines, deal = [], 0
     for line in program.stdout:
@@ -325,53 +334,53 @@ def referee_deal(text, turn, strengths, totals):
     return dealt, NAMES[turn]
 
 
-def referee_deals(seed, deals, rivals, scores, texts):
+def referee_deals(options, texts):
     """Returns the cards of each of these finished deals, and the scores after them."""
-    cards, totals, strengths = [], first_totals(scores), first_strengths(rivals)
+    cards, totals, strengths = [], options.first_totals(), options.first_strengths()
     for index, text in enumerate(texts):
         try:
-            heading = f"{index + 1} of {deals} =====\n"
-            if rivals:
+            heading = f"{index + 1} of {options.deals} =====\n"
+            if options.rivals:
                 heading += "Ama is {Ama}, Kofi is {Kofi} and Esi is {Esi}.\n".format(**strengths)
             assert text.startswith(heading)
             dealt, winner = referee_deal(text.removeprefix(heading), index % 4, strengths, totals)
             cards.append(dealt)
-            if rivals == "matched":
+            if options.rivals == "matched":
                 seen[f"matched deal with a {strengths['Ama']} Ama"] += 1
                 strengths = rematched(strengths, winner)
         except Exception:
-            print(f"{options(seed, deals, rivals, scores)}, deal {text}")
+            print(f"{options}, deal {text}")
             raise
     return cards, totals
 
 
-def referee_match(seed, deals, rivals=None, scores=None):
+def referee_match(options):
     """Returns the cards of each deal."""
-    output = play_match(seed, deals, rivals, scores, random.Random(seed))
+    output = play_match(options, random.Random(options.seed))
     *lines, last_line = output.splitlines(keepends=True)
     texts = "".join(lines).split("===== Deal ")[1:]
-    assert len(texts) == deals
-    cards, totals = referee_deals(seed, deals, rivals, scores, texts)
+    assert len(texts) == options.deals
+    cards, totals = referee_deals(options, texts)
     assert all(earlier != later for earlier, later in zip(cards, cards[1:]))
 
-    assert last_line == f"{verdict(totals)} {advice(seed, deals, rivals, scores)}"
+    assert last_line == f"{verdict(totals)} {replay_advice(options)}"
     return cards
 
 
-def referee_rematch(seed, cards, finished, farewell, rivals=None, scores=None):
+def referee_rematch(options, cards, finished, farewell):
     """Plays the same seed with other moves, and leaves once some deals are finished."""
-    deals, rng = len(cards), random.Random(f"again {seed}")
-    output = play_match(seed, deals, rivals, scores, rng, finished + 1, farewell)
+    rng = random.Random(f"again {options.seed}")
+    output = play_match(options, rng, finished + 1, farewell)
     texts = output.split("===== Deal ")[1:]
     assert len(texts) == finished + 1
-    cards_again, totals = referee_deals(seed, deals, rivals, scores, texts[:finished])
-    assert cards_again == cards[:finished], f"seed {seed} dealt other cards"
+    cards_again, totals = referee_deals(options, texts[:finished])
+    assert cards_again == cards[:finished], f"{options} dealt other cards"
     parting = f"You put down the pestle. {standings(totals)}{carry_advice(totals)}"
-    assert output.endswith(parting + advice(seed, deals, rivals, scores)), texts[-1]
+    assert output.endswith(parting + replay_advice(options)), texts[-1]
     seen["rematch deal after a win"] += sum(" and go out!" in text for text in texts[:-2])
 
 
-def compare_with_fresh_match(seed, deals, rivals, scores):
+def compare_with_fresh_match(options):
     """Types the same lines with and without carried scores. Only the scores may differ."""
 
     def without_scores(output):
@@ -379,35 +388,69 @@ def compare_with_fresh_match(seed, deals, rivals, scores):
         no_standings = re.sub(r"^Scores: .*", "Scores:", deals_played, flags=re.M)
         return re.sub(r"^(  \w+ +[-+]\d+) +[-+]?\d+", r"\1", no_standings, flags=re.M)
 
-    fresh = play_match(seed, deals, rivals, None, random.Random(seed))
-    carried = play_match(seed, deals, rivals, scores, random.Random(seed))
+    fresh = play_match(replace(options, scores=""), random.Random(options.seed))
+    carried = play_match(options, random.Random(options.seed))
     welcome = fresh[: fresh.index("===== Deal ")]
-    assert carried.startswith(f"{welcome}{standings(first_totals(scores))}\n===== Deal 1 ")
-    assert without_scores(carried) == without_scores(fresh), options(seed, deals, rivals, scores)
+    assert carried.startswith(f"{welcome}{standings(options.first_totals())}\n===== Deal 1 ")
+    assert without_scores(carried) == without_scores(fresh), options
 
 
-signal.alarm(120)  # A prompt that's never flushed, or a deal that's stuck, would hang the test.
-for seed in range(60):
-    cards = referee_match(seed, deals=4)
-    referee_rematch(seed, cards, finished=seed % 4, farewell=["quit\n", "q\n", ""][seed % 3])
-cards = referee_match(seed=-1, deals=300)
-referee_rematch(-1, cards, finished=100, farewell="quit\n")
+LONG_MATCH = Options(seed=-1, deals=300)
 
-# These deal the same cards to rivals of each strength.
-for rivals in ["gentle", "sharp", "gentle,steady,sharp", "sharp,gentle,steady"]:
-    referee_rematch(-1, cards, finished=30, farewell="", rivals=rivals)
-assert referee_match(seed=-1, deals=100, rivals="matched") == cards[:100]
 
-# These start from carried scores, with the player ahead, behind and level.
-for scores in ["9999,-9999,9999,-9999", "-9999,9999,0,0", "+3,-14,+15,-4", "0,0,0,0"]:
-    for rivals in [None, "matched", "gentle,steady,sharp"]:
-        assert referee_match(-1, deals=6, rivals=rivals, scores=scores) == cards[:6]
-        compare_with_fresh_match(-1, deals=6, rivals=rivals, scores=scores)
-    referee_rematch(-1, cards, finished=7, farewell="quit\n", scores=scores)
+@functools.cache
+def long_match_cards():
+    """Referees the long match, and returns its cards, which no other option may change."""
+    return referee_match(LONG_MATCH)
 
-assert seen["rematch deal after a win"] and seen["hint of a sure win in several plays"], seen
-assert seen["sharp rival's sure win in several plays"], seen
-assert seen["leaving with scores that are too large"], seen
-assert all(seen[f"matched deal with a {strength} Ama"] for strength in STRENGTHS), seen
-for sky in range(7, 15):
-    assert seen[f"asked to lead under sky {sky}"] and seen[f"asked to follow under sky {sky}"], seen
+
+def check_short_matches():
+    for seed in range(60):
+        options, farewell = Options(seed, deals=4), ["quit\n", "q\n", ""][seed % 3]
+        referee_rematch(options, referee_match(options), finished=seed % 4, farewell=farewell)
+
+
+def check_long_match():
+    referee_rematch(LONG_MATCH, long_match_cards(), finished=100, farewell="quit\n")
+
+
+def check_strengths():
+    """Deals the long match's cards to rivals of each strength."""
+    cards = long_match_cards()
+    for rivals in ["gentle", "sharp", "gentle,steady,sharp", "sharp,gentle,steady"]:
+        referee_rematch(replace(LONG_MATCH, rivals=rivals), cards, finished=30, farewell="")
+    assert referee_match(replace(LONG_MATCH, deals=100, rivals="matched")) == cards[:100]
+
+
+def check_carried_scores():
+    """Starts the long match from carried scores, with the player ahead, behind and level."""
+    cards = long_match_cards()
+    for scores in ["9999,-9999,9999,-9999", "-9999,9999,0,0", "+3,-14,+15,-4", "0,0,0,0"]:
+        for rivals in ["", "matched", "gentle,steady,sharp"]:
+            options = replace(LONG_MATCH, deals=6, rivals=rivals, scores=scores)
+            assert referee_match(options) == cards[:6]
+            compare_with_fresh_match(options)
+        referee_rematch(replace(LONG_MATCH, scores=scores), cards, finished=7, farewell="quit\n")
+
+
+def check_that_rare_cases_were_reached():
+    assert seen["rematch deal after a win"] and seen["hint of a sure win in several plays"], seen
+    assert seen["sharp rival's sure win in several plays"], seen
+    assert seen["leaving with scores that are too large"], seen
+    assert all(seen[f"matched deal with a {strength} Ama"] for strength in STRENGTHS), seen
+    for sky in range(7, 15):
+        assert seen[f"asked to lead under sky {sky}"], seen
+        assert seen[f"asked to follow under sky {sky}"], seen
+
+
+def main():
+    signal.alarm(120)  # A prompt that's never flushed, or a deal that's stuck, would hang the test.
+    check_short_matches()
+    check_long_match()
+    check_strengths()
+    check_carried_scores()
+    check_that_rare_cases_were_reached()
+
+
+if __name__ == "__main__":
+    main()
