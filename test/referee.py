@@ -190,6 +190,46 @@ def refusal(typed, hand, top, sky):
     return f"This round needs a {['lone card', 'pair', 'set of 3', 'set of 4'][len(top) - 1]}."
 
 
+class Deal:
+    """The referee's own copy of a deal. A move is a list of ranks, and a pass is []."""
+
+    def __init__(self, hands, leader):
+        self.hands, self.turn = [hand.copy() for hand in hands], leader
+        self.sky, self.top, self.top_name, self.passes = 7, None, None, 0
+
+    def is_over(self):
+        return not all(self.hands)
+
+    def legal(self):
+        return legal_plays(self.hands[self.turn], self.top, self.sky)
+
+    def sure_win(self):
+        return best_sure_win(self.hands, self.turn, self.top, self.sky)
+
+    def play(self, group):
+        """Makes a play, and returns the line that's due for it and any news that follows."""
+        action = f"{does(self.turn, 'play')} {write_cards(group)}"
+        self.hands[self.turn] -= Counter(group)
+        if self.is_over():
+            return f"{action} and {'goes' if self.turn else 'go'} out!", ""
+        if group[-1] == self.sky:
+            self.sky, self.top = self.sky + 1, None
+            rise = f"rises to {self.sky}" if self.sky <= 13 else "flees beyond every card"
+            return f"{action}.", f"^^ THUMP! {does(self.turn, 'strike')} the sky, and it {rise}.\n"
+        self.top, self.top_name, self.passes = group, NAMES[self.turn], 0
+        self.turn = (self.turn + 1) % 4
+        return f"{action}.", ""
+
+    def pass_turn(self, can_play):
+        """Passes, and returns the line that's due for it and any news that follows."""
+        line = pass_line(self.turn, self.top, can_play)
+        self.turn, self.passes = (self.turn + 1) % 4, self.passes + 1
+        if self.top and self.passes == 3:
+            self.top = None
+            return line, f"-- {does(self.turn, 'win')} the round.\n"
+        return line, ""
+
+
 def play_match(options, rng, leave_in_deal=None, farewell=""):
     """Answers each prompt at random, often illegally, and returns all that was printed or typed.
 
@@ -218,8 +258,9 @@ def play_match(options, rng, leave_in_deal=None, farewell=""):
     return "".join(lines)
 
 
-def referee_questions(text, hands, top, top_name, sky, totals):
+def referee_questions(text, deal, totals):
     """Checks all that the player was shown in a turn, and returns the cards that they chose."""
+    hands, top, sky = deal.hands, deal.top, deal.sky
     sizes = [f"{name} {sum(hand.values())}" for name, hand in zip(NAMES[1:], hands[1:])]
     ranks = sorted(hands[0].elements())
     below = " ".join(str(rank) for rank in ranks if rank <= sky)
@@ -227,12 +268,12 @@ def referee_questions(text, hands, top, top_name, sky, totals):
     drawn = f"{below}  ~~ sky {sky if sky <= 13 else 'far away'} ~~  {above}".strip()
     assert QUESTION.sub("", text) == f"\n  Cards left: {', '.join(sizes)}\n  Your hand:  {drawn}\n"
 
-    plays = {write_cards(group): group for group in legal_plays(hands[0], top, sky)}
+    plays = {write_cards(group): group for group in deal.legal()}
     moves = {**plays, "pass": []} if top else plays
     questions = QUESTION.findall(text)
     for question, _, _ in questions:
         if top:
-            shown = re.fullmatch(rf"Beat {top_name}'s (.*) with (.*), or pass\.", question)
+            shown = re.fullmatch(rf"Beat {deal.top_name}'s (.*) with (.*), or pass\.", question)
             assert read_cards(shown[1]) == top
             assert sorted(re.split(", | or ", shown[2])) == sorted(plays)
         else:
@@ -249,7 +290,7 @@ def referee_questions(text, hands, top, top_name, sky, totals):
             groups = [read_cards(group) for group in re.findall(r"\[(.*?)\]", reply)]
             assert all(group in GROUPS for group in groups) and sorted(sum(groups, [])) == ranks
             shown_win, suggestion = HINT.fullmatch(reply).groups()
-            if win := best_sure_win(hands, 0, top, sky):
+            if win := deal.sure_win():
                 assert shown_win == ", then ".join(map(write_cards, win))
                 seen["hint of a sure win in several plays"] += len(win) > 1
             else:
@@ -263,75 +304,78 @@ def referee_questions(text, hands, top, top_name, sky, totals):
     return moves[typed]
 
 
-def referee_deal(text, turn, strengths, totals):
-    """Rebuilds the hands from what was played and what was left, and replays the deal.
+def referee_rival(deal, legal, strength, group):
+    """Checks a rival's move, and returns whether that rival is now bound to win."""
+    whole_hand = sorted(deal.hands[deal.turn].elements())
+    if whole_hand in legal:
+        assert group == whole_hand
+    if strength == "gentle":
+        assert group in gentle_moves(whole_hand, legal, deal.top)
+    if strength == "sharp" and (win := deal.sure_win()):
+        assert group == win[0]
+        seen["sharp rival's sure win in several plays"] += len(win) > 1
+        return True
+    return False
 
-    Returns the hands as they were dealt, and who won.
-    """
-    moves = MOVE.findall(text)
-    rows = re.findall(r"^  (\w+) +([-+]?\d+) +([-+]?\d+)  (.*)$", text, re.M)
-    assert [row[0] for row in rows] == NAMES
-    hands = [Counter(read_cards(row[3].replace("out", ""))) for row in rows]
-    for _, name, cards in moves:
+
+def referee_moves(text, deal, strengths, totals):
+    """Replays the printed moves to the end of the deal, and returns the text after the last."""
+    news = f"The sky hangs at 7. {does(deal.turn, 'lead')}.\n"  # What's due before the next turn.
+    sure_winners = set()
+    *lead_ups, ending = MOVE.split(text)[:: MOVE.groups + 1]  # The text around the moves.
+    for (line, name, cards), lead_up in zip(MOVE.findall(text), lead_ups):
+        assert not deal.is_over() and name == NAMES[deal.turn]
+        group, legal = read_cards(cards), deal.legal()
+        assert group in legal if group else deal.top or not legal
+
+        assert lead_up.startswith(news)
+        shown = lead_up.removeprefix(news)
+        if name == "You" and legal:
+            assert group == referee_questions(shown, deal, totals)
+        else:
+            assert not shown
+        if name != "You" and referee_rival(deal, legal, strengths[name], group):
+            sure_winners.add(name)
+
+        due_line, news = deal.play(group) if group else deal.pass_turn(can_play=bool(legal))
+        assert line == due_line
+
+    assert deal.is_over() and sure_winners <= {NAMES[deal.turn]}
+    return ending
+
+
+def dealt_hands(text):
+    """Rebuilds the hands from what was played and what the table says was left."""
+    rows = re.findall(r"^  (\w+) +[-+]?\d+ +[-+]?\d+  (.*)$", text, re.M)
+    assert [name for name, _ in rows] == NAMES
+    hands = [Counter(read_cards(left.replace("out", ""))) for _, left in rows]
+    for _, name, cards in MOVE.findall(text):
         hands[NAMES.index(name)].update(read_cards(cards))
     assert sum(hands, Counter()) == DECK
     assert all(sum(hand.values()) == 13 for hand in hands)
-    dealt = [hand.copy() for hand in hands]
+    return hands
 
-    news = f"The sky hangs at 7. {does(turn, 'lead')}.\n"  # What's due before the next turn.
-    sky, top, top_name, passes = 7, None, None, 0
-    sure_winner = None
-    *lead_ups, ending = MOVE.split(text)[:: MOVE.groups + 1]  # The text around the moves.
-    for (line, name, cards), lead_up in zip(moves, lead_ups):
-        assert lead_up.startswith(news)
-        shown = lead_up.removeprefix(news)
-        assert all(hands) and name == NAMES[turn]
-        group, legal = read_cards(cards), legal_plays(hands[turn], top, sky)
-        assert group in legal if group else top or not legal
-        if name == "You" and legal:
-            assert group == referee_questions(shown, hands, top, top_name, sky, totals)
-        else:
-            assert not shown
-        whole_hand = sorted(hands[turn].elements())
-        if name != "You" and whole_hand in legal:
-            assert group == whole_hand
-        if strengths.get(name) == "gentle":
-            assert group in gentle_moves(whole_hand, legal, top)
-        if strengths.get(name) == "sharp" and (win := best_sure_win(hands, turn, top, sky)):
-            assert group == win[0] and sure_winner in (None, name)
-            sure_winner = name
-            seen["sharp rival's sure win in several plays"] += len(win) > 1
-        hands[turn] -= Counter(group)
-        if not hands[turn]:
-            assert line == f"{does(turn, 'play')} {cards} and {'goes' if turn else 'go'} out!"
-            continue
 
-        if group:
-            assert line == f"{does(turn, 'play')} {cards}."
-            top_name, passes = name, 0
-        else:
-            assert line == pass_line(turn, top, bool(legal))
-            passes += 1
-        is_strike = bool(group) and group[-1] == sky
-        is_round_won = bool(top) and passes == 3
-        if is_strike:
-            sky, top = sky + 1, None
-            rise = f"rises to {sky}" if sky <= 13 else "flees beyond every card"
-            news = f"^^ THUMP! {does(turn, 'strike')} the sky, and it {rise}.\n"
-        else:
-            top, turn = None if is_round_won else group or top, (turn + 1) % 4
-            news = f"-- {does(turn, 'win')} the round.\n" if is_round_won else ""
-
-    assert not hands[turn] and sure_winner in (None, NAMES[turn])
-    left = [sum(hand.values()) for hand in hands]
+def settle(deal, totals):
+    """Adds a finished deal's points to the totals, and returns the table that's due."""
+    left = [sum(hand.values()) for hand in deal.hands]
     table = "         Deal  Match  Cards left\n"
-    for seat, hand in enumerate(hands):
-        change = sum(left) if seat == turn else -left[seat]
+    for seat, hand in enumerate(deal.hands):
+        change = sum(left) if seat == deal.turn else -left[seat]
         totals[seat] += change
         held = " ".join(map(str, sorted(hand.elements()))) or "out"
         table += f"  {NAMES[seat]:5}{signed(change):>6} {signed(totals[seat]):>6}  {held}\n"
+    return table
+
+
+def referee_deal(text, leader, strengths, totals):
+    """Returns the hands as they were dealt, and who won. Adds the deal's points to the totals."""
+    dealt = dealt_hands(text)
+    deal = Deal(dealt, leader)
+    ending = referee_moves(text, deal, strengths, totals)
+    table = settle(deal, totals)
     assert ending == f"\n{table}\n"
-    return dealt, NAMES[turn]
+    return dealt, NAMES[deal.turn]
 
 
 def referee_deals(options, texts):
