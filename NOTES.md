@@ -25,8 +25,6 @@
 - A line that isn't a legal move gets a reason, and the question again. An empty line isn't a pass.
 - Cards can be typed in any order, with spaces or commas. `5-5` is refused, since it may mean a pair.
 - `p` and `q` are short for `pass` and `quit`, and `rules` and `?` are the same as `help`.
-- Players who tie for the top score share the match.
-- Nothing is saved between runs.
 - Finishing, quitting or the end of the input exits with 0, and prints the options that deal the match
   again: its number of deals, its seed, and then any `--rivals` and `--scores`, just as they were given.
 - The words for `--rivals` are in lower case, with no spaces. Anything else exits with 2 before play.
